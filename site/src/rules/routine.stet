@@ -27,7 +27,7 @@ pub table Move | step_length: Int | distance: F64 {
 pub type Heading = rightward | leftward
 
 // A crossing has one dash and one peck, and the bird walks the rest of it.
-pub data Crossing { dash_at: CrossingBeat, peck_at: CrossingBeat }
+pub data Crossing { dash_at: CrossingBeat, peck_at: CrossingBeat } where dash_at != peck_at
 
 pub fn Crossing.move_at(self, beat: Int) -> Move {
   if beat == crossing_beats { return :turn }

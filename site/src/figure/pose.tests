@@ -1,0 +1,73 @@
+import ../rules/bird { Role }
+import ../rules/routine { Crossing, Routine }
+import ../rules/samples { sample_bird }
+
+// Measures a hinge from its three dots alone, as a player with a protractor would.
+fn measured_angle(pose: Pose, joint: Joint) -> F64 {
+  hinge = joint.hinge()
+  a = pose.dot(hinge.anchor) - pose.dot(hinge.pivot)
+  b = pose.dot(hinge.tip) - pose.dot(hinge.pivot)
+  across = (a.x * b.y - a.y * b.x) * pose.yaw.cos()
+  across.atan2(a.x * b.x + a.y * b.y).to_degrees()
+}
+
+// With no bend, a leg is straight, a wing is 48.3 degrees below the tail, and a neck 14.9 below
+// level.
+fn measured_bend(pose: Pose, joint: Joint) -> F64 {
+  angle = measured_angle(pose, joint)
+  match joint.limb {
+    :leg => 180.0 - angle
+    :wing => angle + 48.3
+    :neck => 194.9 - angle.floor_mod(360.0)
+  }
+}
+
+test "whenever a bird is side-on, its dots show the bend that the rules gave" {
+  bird = sample_bird(each(Role.hurt, Role.actor(:novice)), each(Joint.all))
+  for time in 0..12_000 by 20 {
+    if bird.routine.heading(time) is none { continue }
+    pose = Pose(bird, time)
+    for joint in Joint.all {
+      expect measured_bend(pose, joint).is_near(F64(bird.bend(joint, time)) / 1000.0, 0.1)
+    }
+  }
+}
+
+test "every dot stays well inside the patch and out of the sand, whatever the order of moves" {
+  dash_at = each(0..4)
+  crossing = Crossing { dash_at, peck_at: (dash_at + each(1..4)) % 4 }
+  plain = sample_bird(each(Role.hurt, Role.actor(:novice)), each(Joint.all))
+  bird = Bird { ..plain, routine: Routine { out: crossing, back: crossing } }
+  for time in 0..12_000 by 50 {
+    pose = Pose(bird, time)
+    for dot in Dot.all {
+      place = pose.dot(dot)
+      expect place.x.abs() < patch_width / 2.0 - 5.0 and 5.0 - patch_above < place.y < 1.0
+    }
+  }
+}
+
+test "no dot jumps, even between moves or laps" {
+  bird = sample_bird(:actor(:practiced), each(Joint.all))
+  for time in 0..=12_000 by 5 {
+    (before, after) = (Pose(bird, time - 1), Pose(bird, time))
+    for dot in Dot.all { expect (after.dot(dot) - before.dot(dot)).length() < 1.2 }
+  }
+}
+
+fn highest_lift(bird: Bird, foot: Dot) -> F64 {
+  List.filled_by(1200, step => -Pose(bird, step * 10).dot(foot).y).max() else 0.0
+}
+
+test "a hurt leg drags its foot, while the other steps high" {
+  bird = sample_bird(:hurt, :left_leg)
+  expect highest_lift(bird, :left_foot) < 3.0 and highest_lift(bird, :right_foot) > 20.0
+}
+
+test "a planted foot doesn't slide" {
+  bird = sample_bird(:hurt, :neck)
+  planted = Pose(bird, 1600).dot(:right_foot).x
+  for time in 1600..1800 {
+    expect Pose(bird, time).dot(:right_foot).x.is_near(planted, 0.001)
+  }
+}

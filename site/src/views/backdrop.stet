@@ -1,0 +1,35 @@
+// The canvases behind everything else, which are repainted only when they change.
+import browser
+import ../paint/scenery { paint_sand, paint_sky }
+import ../paint/surface { Surface }
+
+// The most that the sky darkens in a millisecond, so that the sun is seen to sink.
+const fading_rate = 0.0002
+
+pub view Sky(darkness: F64) {
+  fn follow(canvas: HTMLCanvasElement) {
+    var shown = darkness, size = (0, 0), last_frame = 0.0
+    loop {
+      now = await Window.next_frame()
+      most = (now - last_frame) * fading_rate
+      last_frame = now
+      if shown == darkness and size == size_of(canvas) { continue }
+      shown = darkness.clamp(shown - most, shown + most)
+      size = size_of(canvas)
+      if Surface.fresh(canvas) is some(surface) { paint_sky(surface, shown) }
+    }
+  }
+
+  <canvas class="backdrop" aria-hidden="true" on.mount={await follow(element)}></canvas>
+}
+
+pub view Sand() {
+  <canvas class="backdrop" aria-hidden="true" on.mount={keep_sand_painted(element)}></canvas>
+}
+
+fn keep_sand_painted(canvas: HTMLCanvasElement) {
+  ResizeObserver(_ => if Surface.fresh(canvas) is some(surface) { paint_sand(surface) })
+    .observe(canvas)
+}
+
+fn size_of(canvas: HTMLCanvasElement) -> (Int, Int) { (canvas.client_width, canvas.client_height) }

@@ -25,7 +25,9 @@ view Page() {
       <Sand/>
       <ul class="flock">
         for place, bird in @round.birds key place {
-          <li><Patch bird={bird} time={@time} dots={@round.dots_of(bird)}/></li>
+          <li>
+            <Patch bird={bird} time={@time} dots={@round.dots_of(bird)} plumage={F64(place)}/>
+          </li>
         }
       </ul>
     </div>

@@ -18,11 +18,11 @@ pub const patch_below = 14.0
 
 const leg_bone = 26.0
 const wing_length = 66.0
-const neck_length = 30.0
+const neck_length = 28.0
 const beak_length = 27.0
 
 // With no bend, a wing trails toward the sand and the neck hangs a little below level.
-const wing_droop = 1.0
+const wing_droop = 1.15
 const neck_droop = 0.26
 
 pub type Pose {
@@ -80,7 +80,7 @@ pub fn Pose.dot(self, dot: Dot) -> Point {
     :hip => @hip
     :tail => @on_body(-64.0, 14.0)
     :shoulder => @on_body(12.0, 26.0)
-    :breast => @on_body(27.0, 14.0)
+    :breast => @on_body(25.0, 14.0)
     :head => @tip(:neck, @bend(:neck))
     :beak => @on_head(beak_length, -3.0)
     :left_wingtip => @tip(:left_wing, @bend(:left_wing))

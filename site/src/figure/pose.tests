@@ -11,13 +11,13 @@ fn measured_angle(pose: Pose, joint: Joint) -> F64 {
   across.atan2(a.x * b.x + a.y * b.y).to_degrees()
 }
 
-// With no bend, a leg is straight, a wing is 48.3 degrees below the tail, and a neck 14.9 below
+// With no bend, a leg is straight, a wing is 56.9 degrees below the tail, and a neck 14.9 below
 // level.
 fn measured_bend(pose: Pose, joint: Joint) -> F64 {
   angle = measured_angle(pose, joint)
   match joint.limb {
     :leg => 180.0 - angle
-    :wing => angle + 48.3
+    :wing => angle + 56.9
     :neck => 194.9 - angle.floor_mod(360.0)
   }
 }

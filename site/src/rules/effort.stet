@@ -43,7 +43,7 @@ pub fn swinging_leg(move: Move, phase: Phase) -> Joint {
 }
 
 const standing_leg = 230
-const folded_wing = 540
+const folded_wing = 610
 const easy_neck = 620
 
 fn leg_effort(leg: Joint, move: Move, phase: Phase) -> Share {

@@ -6,10 +6,13 @@ import ../rules/anatomy { Dot }
 import ../rules/bird { Bird }
 
 // A canvas that shows one bird as it is at `time`.
-pub view Patch(bird: Bird, time: Int, dots: List<Dot>) {
+pub view Patch(bird: Bird, time: Int, dots: List<Dot>, plumage: F64) {
   fn animate(canvas: HTMLCanvasElement) {
     loop {
-      if Surface.fresh(canvas) is some(surface) { paint_patch(surface, Pose(bird, time), dots) }
+      if Surface.fresh(canvas) is some(surface) {
+        paint_patch(surface, Pose(bird, time), dots, plumage)
+      }
+
       _ = await Window.next_frame()
     }
   }

@@ -1,0 +1,72 @@
+// A whole game: eight rounds, with one rescue in each.
+import ./levels { RoundIndex, level, round_count }
+import ./round { Round }
+import ./routine { lap_length }
+
+// A rescue is worth one star less after this long, and again after twice this long.
+pub const star_time = 2 * lap_length
+pub const most_stars = 3 * round_count
+
+pub type Stars = Int where 0 <= it <= 3
+
+pub fn stars_on_offer(watched: Int) -> Stars {
+  // Waiting until every actor has slipped costs nothing, and it's never too late to help.
+  claim if watched <= lap_length { result == 3 }
+  claim result >= 1
+
+  if watched < star_time { 3 } else if watched < 2 * star_time { 2 } else { 1 }
+}
+
+// `picked` and `hurt` are places in the flock, and `watched` is in milliseconds.
+pub data Rescue { picked: Int, hurt: Int, watched: Int }
+
+pub fn Rescue.is_right(self) -> Bool { @picked == @hurt }
+
+pub fn Rescue.stars(self) -> Stars {
+  claim (result > 0) == (@picked == @hurt)
+
+  if @is_right() { stars_on_offer(@watched) } else { 0 }
+}
+
+pub type Evening {
+  pub readonly beach: Int,
+  pub readonly index: RoundIndex,
+  pub readonly round: Round,
+  pub readonly rescues: List<Rescue>,
+}
+  // No round is skipped, and none is scored twice.
+  claim @index <= @rescues.size <= @index + 1
+  claim @round.dot_count == level(@index).dots
+
+pub fn Evening.new(beach: Int) -> Evening {
+  Evening { beach, index: 0, round: Round.deal(beach, 0), rescues: [] }
+}
+
+// This round's rescue, once it has been made.
+pub fn Evening.verdict(self) -> Rescue? { @rescues.get(@index) }
+
+pub fn Evening.stars(self) -> Int { @rescues.sum(rescue => Int(rescue.stars())) }
+
+// Returns false if this round has had its rescue, or there's no such bird.
+pub fn Evening.rescue(edit self, picked: Int, watched: Int) -> Bool {
+  claim result == (old @rescues.size == @index and 0 <= picked < @round.birds.size)
+  claim if not result { identical(self, old self) }
+  claim if result {
+    (@rescues[@index].stars() > 0) == (@round.birds[picked].role == :hurt)
+  }
+
+  if @verdict() is not none or not (0 <= picked < @round.birds.size) { return false }
+  @rescues.push(Rescue { picked, hurt: @round.hurt, watched })
+  true
+}
+
+// Returns false if this round still needs its rescue, or was the last.
+pub fn Evening.next_round(edit self) -> Bool {
+  claim @rescues == old @rescues
+  claim if result { @index == old @index + 1 } else { identical(self, old self) }
+
+  if @verdict() is none or @index == round_count - 1 { return false }
+  @index += 1
+  @round = Round.deal(@beach, @index)
+  true
+}

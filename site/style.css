@@ -14,6 +14,8 @@
   background: #0c0b17;
 }
 
+h1, h2, p { margin: 0 }
+
 /* The sky has the words, and the sand has the birds. */
 main {
   display: grid;
@@ -52,5 +54,6 @@ main {
   letter-spacing: 0;
 }
 
-.flock { display: flex; flex: 1; list-style: none }
-.flock li { position: relative; flex: 1; height: 18rem }
+.headline p { margin-top: 0.3rem; color: var(--ink); font-size: clamp(0.875rem, min(2.4vw, 2.2dvh), 1.15rem); line-height: 1.35 }
+
+@keyframes appear { from { opacity: 0 } }

@@ -1,35 +1,33 @@
 // The Plover's Act: find the one hurt bird among actors that are shown only as points of light.
-import ./frames { Frames }
-import ./rules/round { Round }
+import ./game
+import ./rules/levels { round_count }
 import ./views/backdrop { Sand, Sky }
-import ./views/patch_view { Patch }
-
-var round = Round.deal(1, 0)
-var time = 0
-
-task keep_time {
-  var frames = Frames()
-  loop {
-    gap = await frames.next()
-    @time += gap
-  }
-}
+import ./views/flock { Flock }
+import ./views/top_bar { TopBar }
+import ./words
 
 view Page() {
   <main class="dark">
     <div class="sky">
-      <Sky darkness={0.0}/>
-      <hgroup class="headline"><h1>"The Plover’s Act"</h1></hgroup>
+      <Sky darkness={F64(game.evening.index) / F64(round_count - 1)}/>
+      <TopBar/>
+      <Headline/>
     </div>
     <div class="sand">
       <Sand/>
-      <ul class="flock">
-        for place, bird in @round.birds key place {
-          <li>
-            <Patch bird={bird} time={@time} dots={@round.dots_of(bird)} plumage={F64(place)}/>
-          </li>
-        }
-      </ul>
+      <Flock/>
     </div>
   </main>
+}
+
+view Headline() {
+  <hgroup class="headline" aria-live="polite">
+    if game.evening.verdict() is some(rescue) {
+      <h1>{words.verdict_title(rescue)}</h1>
+      <p>{words.verdict_detail(rescue)}</p>
+    } else {
+      <h1>{words.round_title(game.evening.index)}</h1>
+      <p>{words.briefing(game.evening.index)}</p>
+    }
+  </hgroup>
 }

@@ -1,15 +1,64 @@
-import test_tabs { css, open_tab }
+import test_tabs { css, wait }
+import ./warden { open_first_round, patch }
 
-test "each bird has a canvas, under a sunset" with test_tabs {
-  tab = open_tab("/")
-  expect tab.count(css(".patch")) == 2
-  low_sky = tab.color_at(css(".sky .backdrop"), 640.0, 175.0)
-  expect low_sky.r > 2 * low_sky.b
+with test_tabs
+
+test "rescuing the hurt bird earns stars, and leads to a round with fewer dots" {
+  tab = open_first_round()
+  expect tab.texts(css(".progress > *")) == ["Round 1 of 8", "12 dots", "0 stars"]
+  wait(2500ms)
+  tab.click("Rescue Bay")
+  expect tab.texts(css(".headline > *"))
+    == ["Bay really was hurt", "You saw it in 3 seconds, and earn 3 stars."]
+  expect tab.texts(css(".tag")) == ["Ash Acting", "Bay Hurt"]
+  tab.click("Next round")
+  expect tab.texts(css(".progress > *")) == ["Round 2 of 8", "11 dots", "3 stars"]
 }
 
-test "a bird in feathers has a solid body" with test_tabs {
-  tab = open_tab("/")
-  patch = css("li:nth-child(2) .patch")
-  belly = List.filled_by(63, step => tab.color_at(patch, F64(step) * 10.0, 205.0))
-  expect belly.count(color => color.a == 255) >= 7
+test "clicking an actor earns nothing, and there's no second guess" {
+  tab = open_first_round()
+  tab.click(patch(0))
+  tab.click(patch(1))
+  expect tab.texts(css(".headline > *")) == ["Ash fooled you", "It was Bay who needed your help."]
+  expect tab.texts(css(".progress strong")) == ["0 stars"]
+}
+
+test "the stars on offer fall with time, but not while paused or hidden" {
+  tab = open_first_round()
+  wait(500ms)
+  tab.click("Pause")
+  wait(5s)
+  expect tab.texts(css(".stakes")) == ["for 23 s more"]
+  tab.click("Resume")
+  tab.hide()
+  wait(1m)
+  tab.show()
+  wait(20s)
+  expect tab.name_of(css(".stakes .stars")) == "3 stars"
+  wait(4s)
+  expect tab.name_of(css(".stakes .stars")) == "2 stars"
+  wait(24s)
+  expect tab.texts(css(".stakes")) == ["Take your time"]
+  tab.click("Rescue Bay")
+  expect tab.texts(css(".progress strong")) == ["1 star"]
+}
+
+test "a mark can be taken off, and neither it nor a pause outlasts the round" {
+  tab = open_first_round()
+  tab.click("Mark Ash as acting")
+  tab.click("Mark Bay as acting")
+  tab.click("Mark Bay as acting")
+  expect tab.texts(css(".marked h2")) == ["Ash"]
+  tab.click("Pause")
+  tab.click("Rescue Bay")
+  tab.click("Next round")
+  expect tab.count(css(".marked")) == 0 and tab.is_visible("Pause")
+}
+
+test "a stray click as a round opens rescues nobody" {
+  tab = open_first_round()
+  tab.click("Rescue Bay")
+  tab.click("Next round")
+  tab.click(patch(1))
+  expect tab.texts(css("h1")) == ["The broken wing"]
 }

@@ -1,0 +1,51 @@
+// The state of the game, and everything that the warden can do to it.
+import router
+import ./frames { Frames }
+import ./rules/evening { Evening }
+
+// A rescue this soon is ignored, since it's the second half of a double click on "Next round".
+const settling_time = 500
+
+pub var evening = Evening(linked_beach() else random_beach())
+
+// The birds move by this clock, which is in milliseconds and starts again with each round.
+pub var time = 0
+pub var is_paused = false
+
+// The places of the birds that the warden has noted down as acting.
+pub var marked = Set<Int>()
+
+fn linked_beach() -> Int? { (try router.query("beach")).to_int() }
+
+fn random_beach() -> Int { 1 + Random.below(99_999) }
+
+task keep_time {
+  run while not @is_paused
+
+  var frames = Frames()
+  loop {
+    gap = await frames.next()
+    @time += gap
+  }
+}
+
+pub fn toggle_pause() { @is_paused = not @is_paused }
+
+pub fn toggle_mark(place: Int) {
+  if @marked.has(place) { @marked.swap_remove(place) } else { @marked.add(place) }
+}
+
+pub fn rescue(place: Int) {
+  if @time < settling_time and not @is_paused { return }
+  if @evening.rescue(place, @time) { @is_paused = false }
+}
+
+pub fn go_on() {
+  if @evening.next_round() { start_watching() }
+}
+
+fn start_watching() {
+  @time = 0
+  @is_paused = false
+  @marked = Set<Int>()
+}

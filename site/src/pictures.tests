@@ -1,0 +1,43 @@
+// These read the canvases back, a pixel at a time.
+import test_tabs { css, wait }
+import ./figure/pose { Pose }
+import ./rules/anatomy { Dot }
+import ./rules/round { Round }
+import ./warden { colors_in_patch, is_light, open_first_round, patch }
+
+with test_tabs
+
+test "the sunset fades from one round to the next" {
+  tab = open_first_round()
+  sunset = tab.color_at(css(".sky .backdrop"), 640.0, 175.0)
+  expect sunset.r > 2 * sunset.b
+  tab.click("Rescue Bay")
+  tab.click("Next round")
+  wait(2s)
+  expect tab.color_at(css(".sky .backdrop"), 640.0, 175.0).r < sunset.r - 15
+}
+
+test "a bird is only its dots until the rescue, and then has feathers" {
+  tab = open_first_round()
+  tab.click("Rescue Bay")
+  tab.click("Next round")
+  tab.click("Pause")
+  wait(400ms)
+  birds = Round.deal(7, 1).birds
+  for place, bird in birds {
+    colors = colors_in_patch(tab, patch(place), Dot.all.map(dot => Pose(bird, 0).dot(dot)))
+
+    // The shoulder would be the first to go, but these birds favor a wing, which hinges there.
+    expect Dot.all.filter(dot => not is_light(colors[Int(dot)])) == [:beak]
+    expect colors[Int(Dot.beak)].a < 50
+  }
+
+  tab.click("Rescue Ash")
+  wait(1600ms)
+  for place, bird in birds {
+    // The exact frame isn't known, so this looks all along the bird's way.
+    way = List.filled_by(5, step => Pose(bird, 1200 + 100 * step).on_body(-10.0, 14.0))
+    expect colors_in_patch(tab, patch(place), way)
+      .any(color => color.a == 255 and not is_light(color))
+  }
+}

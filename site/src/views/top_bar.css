@@ -1,0 +1,9 @@
+header {
+  display: flex;
+  align-items: center;
+  min-height: 2.75rem;
+  padding: 0 clamp(0.75rem, 2vw, 1.5rem);
+}
+
+.progress { display: flex; gap: 1.1em; color: #d5cfe8; white-space: nowrap }
+.progress strong { color: var(--lamp) }

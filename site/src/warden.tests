@@ -1,0 +1,27 @@
+// Steps and measurements that the page tests share.
+import test_tabs { BrowserTab, TestColor, css, open_blank_tab, wait }
+import ./figure/point { Point }
+
+// These are the hurt birds of beach 7, round by round.
+pub const hurt_birds: List<Text> = ["Bay", "Cove", "Cove", "Dune", "Dune", "Cove", "Cove", "Dune"]
+
+pub fn open_first_round() -> BrowserTab {
+  tab = open_blank_tab()
+  tab.visit("/?beach=7")
+  tab.set_frame_rate(5)
+  wait(1s)
+  tab
+}
+
+pub fn patch(place: Int) -> Text { css(".flock li:nth-child({place + 1}) canvas") }
+
+// The colors at places in a patch, which is 530 by 162 with the sand 14 above its bottom edge.
+pub fn colors_in_patch(tab: BrowserTab, canvas: Str, places: [Point]) -> List<TestColor> {
+  box = tab.bounding_box(canvas)
+  scale = min(box.width / 530.0, box.height / 162.0)
+  places.map(place => {
+    tab.color_at(canvas, box.width / 2.0 + place.x * scale, box.height + (place.y - 14.0) * scale)
+  })
+}
+
+pub fn is_light(color: TestColor) -> Bool { color == TestColor { r: 255, g: 248, b: 226, a: 255 } }

@@ -1,0 +1,38 @@
+// What the page says about each round and each bird.
+import ./rules/evening { Rescue }
+import ./rules/levels { RoundIndex }
+
+pub const names: List<Text> = ["Ash", "Bay", "Cove", "Dune", "Ebb", "Fern"]
+
+pub table round_title(index: RoundIndex) -> Str {
+  0    => "Two bowed heads"
+  1    => "The broken wing"
+  2    => "Stiff legs"
+  3    => "Mixed company"
+  4    => "The limping chorus"
+  5    => "Old hands"
+  6    => "The last of the light"
+  else => "Three points of light"
+}
+
+pub table briefing(index: RoundIndex) -> Str {
+  0    => "Both carry their heads low. The actor looks up when it turns or dashes. Rescue the other."
+  1    => "Each trails one wingtip. An actor flings both wings up when it turns or dashes."
+  2    => "Each drags a straight leg. In a hurry, an actor picks up both feet."
+  3    => "Leg, wing or neck? Work out what each bird favors, and then watch it turn and dash."
+  4    => "Legs again. Some of these actors slip only in turns, and some only in dashes."
+  5    => "These actors slip just once in a lap, and only tuck the trailing wing back in."
+  6    => "Any joint, and one slip in a lap. Mark each actor as you catch it."
+  else => "All that’s left of each bird is the joint that it favors. One of them stays stiff."
+}
+
+pub fn verdict_title(rescue: Rescue) -> Text {
+  name = names[rescue.picked]
+  if rescue.is_right() { "{name} really was hurt" } else { "{name} fooled you" }
+}
+
+pub fn verdict_detail(rescue: Rescue) -> Text {
+  if not rescue.is_right() { return "It was {names[rescue.hurt]} who needed your help." }
+  seconds = (rescue.watched / 1000).with_noun("second", "seconds")
+  "You saw it in {seconds}, and earn {rescue.stars().with_noun("star", "stars")}."
+}

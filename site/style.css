@@ -31,7 +31,7 @@ main {
   flex-direction: column;
 }
 
-.backdrop, .patch {
+.backdrop, .animation {
   position: absolute;
   inset: 0;
   width: 100%;

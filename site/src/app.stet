@@ -3,6 +3,7 @@ import ./game
 import ./rules/levels { round_count }
 import ./views/backdrop { Sand, Sky }
 import ./views/flock { Flock }
+import ./views/replay { Replay }
 import ./views/top_bar { TopBar }
 import ./words
 
@@ -15,7 +16,10 @@ view Page() {
     </div>
     <div class="sand">
       <Sand/>
-      <Flock/>
+      match game.screen {
+        :flock => <Flock/>
+        :replay => if game.evening.verdict() is some(rescue) { <Replay first={rescue.picked}/> }
+      }
     </div>
   </main>
 }

@@ -1,5 +1,5 @@
 import test_tabs { css, wait }
-import ./warden { open_first_round, patch }
+import ./warden { go_to_next_round, open_first_round, patch }
 
 with test_tabs
 
@@ -11,7 +11,7 @@ test "rescuing the hurt bird earns stars, and leads to a round with fewer dots" 
   expect tab.texts(css(".headline > *"))
     == ["Bay really was hurt", "You saw it in 3 seconds, and earn 3 stars."]
   expect tab.texts(css(".tag")) == ["Ash Acting", "Bay Hurt"]
-  tab.click("Next round")
+  go_to_next_round(tab)
   expect tab.texts(css(".progress > *")) == ["Round 2 of 8", "11 dots", "3 stars"]
 }
 
@@ -51,14 +51,14 @@ test "a mark can be taken off, and neither it nor a pause outlasts the round" {
   expect tab.texts(css(".marked h2")) == ["Ash"]
   tab.click("Pause")
   tab.click("Rescue Bay")
-  tab.click("Next round")
+  go_to_next_round(tab)
   expect tab.count(css(".marked")) == 0 and tab.is_visible("Pause")
 }
 
 test "a stray click as a round opens rescues nobody" {
   tab = open_first_round()
   tab.click("Rescue Bay")
-  tab.click("Next round")
+  go_to_next_round(tab)
   tab.click(patch(1))
   expect tab.texts(css("h1")) == ["The broken wing"]
 }

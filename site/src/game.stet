@@ -6,6 +6,12 @@ import ./rules/evening { Evening }
 // A rescue this soon is ignored, since it's the second half of a double click on "Next round".
 const settling_time = 500
 
+// After a rescue, the whole flock is shown in its feathers for this long before the replay.
+const reveal_time = 2600
+
+pub type Screen = flock | replay
+
+pub var screen = Screen.flock
 pub var evening = Evening(linked_beach() else random_beach())
 
 // The birds move by this clock, which is in milliseconds and starts again with each round.
@@ -20,12 +26,13 @@ fn linked_beach() -> Int? { (try router.query("beach")).to_int() }
 fn random_beach() -> Int { 1 + Random.below(99_999) }
 
 task keep_time {
-  run while not @is_paused
+  run while @screen == :flock and not @is_paused
 
   var frames = Frames()
   loop {
     gap = await frames.next()
     @time += gap
+    if @evening.verdict() is some(made) and @time > made.watched + reveal_time { @screen = :replay }
   }
 }
 
@@ -45,6 +52,7 @@ pub fn go_on() {
 }
 
 fn start_watching() {
+  @screen = :flock
   @time = 0
   @is_paused = false
   @marked = Set<Int>()

@@ -3,7 +3,7 @@ import test_tabs { css, wait }
 import ./figure/pose { Pose }
 import ./rules/anatomy { Dot }
 import ./rules/round { Round }
-import ./warden { colors_in_patch, is_light, open_first_round, patch }
+import ./warden { colors_in_patch, is_light, go_to_next_round, open_first_round, patch }
 
 with test_tabs
 
@@ -12,7 +12,7 @@ test "the sunset fades from one round to the next" {
   sunset = tab.color_at(css(".sky .backdrop"), 640.0, 175.0)
   expect sunset.r > 2 * sunset.b
   tab.click("Rescue Bay")
-  tab.click("Next round")
+  go_to_next_round(tab)
   wait(2s)
   expect tab.color_at(css(".sky .backdrop"), 640.0, 175.0).r < sunset.r - 15
 }
@@ -20,7 +20,7 @@ test "the sunset fades from one round to the next" {
 test "a bird is only its dots until the rescue, and then has feathers" {
   tab = open_first_round()
   tab.click("Rescue Bay")
-  tab.click("Next round")
+  go_to_next_round(tab)
   tab.click("Pause")
   wait(400ms)
   birds = Round.deal(7, 1).birds

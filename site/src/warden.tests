@@ -1,5 +1,5 @@
 // Steps and measurements that the page tests share.
-import test_tabs { BrowserTab, TestColor, css, open_blank_tab, wait }
+import test_tabs { BrowserTab, TestColor, becomes_true, css, open_blank_tab, wait }
 import ./figure/point { Point }
 
 // These are the hurt birds of beach 7, round by round.
@@ -11,6 +11,15 @@ pub fn open_first_round() -> BrowserTab {
   tab.set_frame_rate(5)
   wait(1s)
   tab
+}
+
+pub fn wait_for_replay(tab: BrowserTab) {
+  expect becomes_true(4s, () => tab.is_visible(css(".replay")))
+}
+
+pub fn go_to_next_round(tab: BrowserTab) {
+  wait_for_replay(tab)
+  tab.click("Next round")
 }
 
 pub fn patch(place: Int) -> Text { css(".flock li:nth-child({place + 1}) canvas") }

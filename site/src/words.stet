@@ -1,4 +1,5 @@
 // What the page says about each round and each bird.
+import ./rules/bird { Bird, degree }
 import ./rules/evening { Rescue }
 import ./rules/levels { RoundIndex }
 
@@ -35,4 +36,21 @@ pub fn verdict_detail(rescue: Rescue) -> Text {
   if not rescue.is_right() { return "It was {names[rescue.hurt]} who needed your help." }
   seconds = (rescue.watched / 1000).with_noun("second", "seconds")
   "You saw it in {seconds}, and earn {rescue.stars().with_noun("star", "stars")}."
+}
+
+pub fn finding(bird: Bird, name: Str) -> Text {
+  if bird.is_hurt() { "{name} has a hurt {bird.favored.label}" } else { "{name} was acting" }
+}
+
+pub fn evidence(bird: Bird, name: Str) -> Text {
+  limb = bird.favored.limb
+  reached = bird.bend(bird.favored, bird.telltale()) / degree
+  if bird.is_hurt() {
+    return "Even in a {bird.strain.name}, when a sound {limb.name} reaches {limb.range}°, "
+      + "{name}’s never goes past {reached}°."
+  }
+
+  seconds = (F64(bird.telltale()) / 1000.0).to_fixed(1)
+  "In a {bird.strain.name} at {seconds} seconds, {name} forgot, and its {bird.favored.label} "
+    + "reached {reached}°. A hurt one stops at {limb.limit}°."
 }

@@ -1,11 +1,13 @@
 // The round itself: each bird on its patch, with the warden's buttons.
 import icons { Icon }
 import ../figure/point { smooth }
+import ../figure/pose { Pose }
 import ../game
+import ../paint/patch { paint_patch }
 import ../rules/bird { Bird }
 import ../rules/evening { star_time, stars_on_offer }
 import ../words { names }
-import ./patch_view { Patch }
+import ./animation { Animation }
 import ./stars { Stars }
 
 const feathering_time = 1000.0
@@ -23,27 +25,19 @@ pub view Flock() {
     </ul>
   </div>
   <footer>
-    if game.evening.verdict() is none {
-      <Stakes/>
-    } else {
-      <button class="primary" autofocus on.click={game.go_on()}>"Next round"</button>
-    }
+    if game.evening.verdict() is none { <Stakes/> }
   </footer>
 }
 
 view Suspect(place: Int, bird: Bird) {
   live name = names[place]
+  live dots = game.evening.round.dots_of(bird)
   live is_marked = game.marked.has(place)
   live is_open = game.evening.verdict() is none
 
   <li class.open={@is_open} class.marked={@is_open and @is_marked}>
     <div class="picture" role="presentation" on.click={game.rescue(place)}>
-      <Patch
-        bird={bird}
-        time={game.time}
-        dots={game.evening.round.dots_of(bird)}
-        plumage={@plumage}
-      />
+      <Animation on.frame={paint_patch(value, Pose(bird, game.time), @dots, @plumage)}/>
     </div>
     <div class="tag">
       <h2>{@name}</h2>

@@ -1,0 +1,48 @@
+.replay {
+  display: grid;
+  flex: 1;
+  grid-template: "choices onward" auto "panel panel" 1fr / minmax(0, 1fr) auto;
+  gap: 0.5rem 2rem;
+  width: min(100%, 76rem);
+  margin-inline: auto;
+  padding: clamp(0.25rem, 2dvh, 1rem) clamp(0.75rem, 3vw, 2.5rem);
+  animation: appear 0.5s;
+}
+
+.choices { grid-area: choices }
+.onward { grid-area: onward; align-self: center }
+
+.panel {
+  grid-area: panel;
+  display: grid;
+  grid-template-columns: minmax(0, 4fr) minmax(0, 3fr);
+  gap: 0.5rem 2rem;
+  margin: 0;
+  padding: 0;
+}
+
+.close-up { position: relative; min-height: 11rem }
+
+.gauge { position: absolute; top: 0.5rem; display: grid; color: var(--slip) }
+.gauge strong { font: 500 clamp(1.8rem, 6dvh, 3.2rem) / 1 var(--font-heading) }
+.gauge span { color: var(--faint-ink) }
+
+.slow {
+  position: absolute;
+  inset: 0.75rem 0 auto auto;
+  color: var(--lamp);
+  font: italic 1.15rem var(--font-heading);
+  animation: appear 0.4s;
+}
+
+.notes { display: grid; align-content: center; gap: clamp(0.3rem, 1.2dvh, 0.8rem) }
+.notes h2 { color: var(--slip); font: 500 clamp(1.25rem, 3.6dvh, 2rem) / 1.15 var(--font-heading) }
+.notes p { font-size: clamp(0.875rem, min(2.4vw, 2.1dvh), 1.1rem); line-height: 1.45 }
+.notes input { width: 100%; margin: 0 }
+.gauge.honest, .notes .honest { color: var(--honest) }
+
+@media (max-aspect-ratio: 4 / 5) {
+  .replay { grid-template: "choices" auto "panel" 1fr "onward" auto / minmax(0, 1fr) }
+  .panel { grid-template: 1fr auto / minmax(0, 1fr) }
+  .choices :global(svg) { display: none }
+}

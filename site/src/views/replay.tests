@@ -1,0 +1,78 @@
+import test_tabs { BrowserTab, TestColor, css, role, wait }
+import ../figure/point { Point }
+import ../warden { open_first_round, wait_for_replay }
+
+with test_tabs
+
+fn open_replay_of_ash() -> BrowserTab {
+  tab = open_first_round()
+  tab.click("Rescue Ash")
+  wait_for_replay(tab)
+  tab
+}
+
+fn scrub_to(tab: BrowserTab, playhead: Int) {
+  tab.type("Replay position", "{playhead}")
+  wait(400ms)
+}
+
+// The close-up is 170 units high, and the sand is 148 down. `place` is from the sand below the hip.
+fn color_in_close_up(tab: BrowserTab, place: Point) -> TestColor {
+  canvas = css(".close-up canvas")
+  box = tab.bounding_box(canvas)
+  scale = box.height / 170.0
+  tab.color_at(canvas, box.width / 2.0 + place.x * scale, (148.0 + place.y) * scale)
+}
+
+test "the replay opens on the bird that was picked, and explains each bird" {
+  tab = open_replay_of_ash()
+  expect tab.texts(css(".notes h2, .notes p")) == [
+    "Ash was acting",
+    "In a dash at 3.1 seconds, Ash forgot, and its neck reached 100°. A hurt one stops at 20°.",
+  ]
+
+  tab.click(role(:tab, "Bay"))
+  expect tab.texts(css(".notes h2, .notes p")) == [
+    "Bay has a hurt neck",
+    "Even in a turn, when a sound neck reaches 100°, Bay’s never goes past 20°.",
+  ]
+}
+
+test "at the telltale stride, only the actor's gauge and protractor go into the red" {
+  // Both birds face right. This is 52 units from the breast, at a bend of about 50 degrees.
+  past_the_limit = Point { x: 67.0, y: -94.0 }
+  tab = open_replay_of_ash()
+  scrub_to(tab, 1500)
+  expect tab.texts(css(".gauge:not(.honest) > *")) == ["100°", "neck, limit 20°"]
+  wedge = color_in_close_up(tab, past_the_limit)
+  expect wedge.a > 70 and wedge.r > wedge.g + 80
+
+  tab.click(role(:tab, "Bay"))
+  scrub_to(tab, 1500)
+  expect tab.texts(css(".gauge.honest > *")) == ["20°", "neck, limit 20°"]
+  expect color_in_close_up(tab, past_the_limit).a < 20
+}
+
+test "the replay lingers on the stride, and can be sent back to it" {
+  tab = open_replay_of_ash()
+  for _ in 0..2 {
+    expect not tab.is_visible("Slow motion")
+    wait(2800ms)
+    expect tab.is_visible("Slow motion") and tab.is_visible("100°")
+    wait(1s)
+    expect tab.is_visible("100°")
+    wait(4s)
+    expect not tab.is_visible("Slow motion")
+    tab.click("Pause")
+    tab.click("See the stride again")
+  }
+}
+
+test "scrubbing holds the picture until Play is pressed" {
+  tab = open_replay_of_ash()
+  scrub_to(tab, 6000)
+  expect tab.value("Replay position") == "6000"
+  tab.click("Play")
+  wait(1s)
+  expect 6500 < (tab.value("Replay position").to_int() else 0) <= 7000
+}

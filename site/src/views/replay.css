@@ -38,11 +38,13 @@
 .notes { display: grid; align-content: center; gap: clamp(0.3rem, 1.2dvh, 0.8rem) }
 .notes h2 { color: var(--slip); font: 500 clamp(1.25rem, 3.6dvh, 2rem) / 1.15 var(--font-heading) }
 .notes p { font-size: clamp(0.875rem, min(2.4vw, 2.1dvh), 1.1rem); line-height: 1.45 }
+.trace { position: relative; height: clamp(4rem, 15dvh, 10rem) }
 .notes input { width: 100%; margin: 0 }
 .gauge.honest, .notes .honest { color: var(--honest) }
 
 @media (max-aspect-ratio: 4 / 5) {
   .replay { grid-template: "choices" auto "panel" 1fr "onward" auto / minmax(0, 1fr) }
   .panel { grid-template: 1fr auto / minmax(0, 1fr) }
+  .trace { height: clamp(4rem, 10dvh, 10rem) }
   .choices :global(svg) { display: none }
 }

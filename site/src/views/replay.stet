@@ -7,6 +7,7 @@ import ../frames { Frames }
 import ../game
 import ../paint/close_up { paint_close_up, paint_protractor }
 import ../paint/surface { Surface }
+import ../paint/trace { paint_trace }
 import ../rules/bird { Bird, degree }
 import ../rules/routine { lap_length }
 import ../words { names }
@@ -74,6 +75,9 @@ view Player(bird: Bird, name: Str) {
   <div class="notes">
     <h2 class.honest={bird.is_hurt()}>{words.finding(bird, name)}</h2>
     <p>{words.evidence(bird, name)}</p>
+    <div class="trace" role="img" aria-label="A chart of the joint’s bend through one lap">
+      <Animation on.frame={paint_trace(value, bird, @shown)}/>
+    </div>
     <input
       type="range"
       aria-label="Replay position"

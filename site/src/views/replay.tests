@@ -76,3 +76,25 @@ test "scrubbing holds the picture until Play is pressed" {
   wait(1s)
   expect 6500 < (tab.value("Replay position").to_int() else 0) <= 7000
 }
+
+fn color_in_trace(tab: BrowserTab, seconds: F64, degrees: F64) -> TestColor {
+  canvas = css(".trace canvas")
+  box = tab.bounding_box(canvas)
+  x = 8.0 + (box.width - 16.0) * seconds / 12.0
+  tab.color_at(canvas, x, box.height - 4.0 - (box.height - 24.0) * degrees / 110.0)
+}
+
+test "the chart has a red peak for the actor, and stays green and low for the hurt bird" {
+  tab = open_replay_of_ash()
+  scrub_to(tab, 6000)
+  peak = color_in_trace(tab, 1.5, 100.0)
+  expect peak.a > 200 and peak.r > 240 and peak.g < 160
+
+  tab.click(role(:tab, "Bay"))
+  scrub_to(tab, 6000)
+  plateau = color_in_trace(tab, 1.5, 20.0)
+  expect plateau.a > 200 and plateau.g > 210 and plateau.r < 150
+
+  // Above that, there's only the faint shading of Bay's turn.
+  expect 25 < color_in_trace(tab, 1.5, 100.0).a < 35
+}

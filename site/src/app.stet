@@ -4,6 +4,7 @@ import ./rules/levels { round_count }
 import ./views/backdrop { Sand, Sky }
 import ./views/flock { Flock }
 import ./views/replay { Replay }
+import ./views/title { Title }
 import ./views/top_bar { TopBar }
 import ./words
 
@@ -17,6 +18,7 @@ view Page() {
     <div class="sand">
       <Sand/>
       match game.screen {
+        :title => <Title/>
         :flock => <Flock/>
         :replay => if game.evening.verdict() is some(rescue) { <Replay first={rescue.picked}/> }
       }
@@ -26,7 +28,10 @@ view Page() {
 
 view Headline() {
   <hgroup class="headline" aria-live="polite">
-    if game.evening.verdict() is some(rescue) {
+    if game.screen == :title {
+      <h1>"The Plover’s Act"</h1>
+      <p>"One bird is hurt. The rest are only acting."</p>
+    } else if game.evening.verdict() is some(rescue) {
       <h1>{words.verdict_title(rescue)}</h1>
       <p>{words.verdict_detail(rescue)}</p>
     } else {

@@ -1,7 +1,16 @@
-import test_tabs { css, wait }
+import test_tabs { css, open_tab, wait }
 import ./warden { go_to_next_round, open_first_round, patch }
 
 with test_tabs
+
+test "time on the first screen isn't held against the warden, even after a broken link" {
+  tab = open_tab(each("/", "/?beach=sandy", "/?beach=-9223372036854775808"))
+  tab.set_frame_rate(5)
+  wait(3s)
+  expect tab.texts(css("h1")) == ["The Plover’s Act"] and not tab.is_visible(css(".progress"))
+  tab.click("Begin the watch")
+  expect tab.texts(css(".stakes")) == ["for 24 s more"] and tab.is_visible(css(".progress"))
+}
 
 test "rescuing the hurt bird earns stars, and leads to a round with fewer dots" {
   tab = open_first_round()

@@ -9,9 +9,9 @@ const settling_time = 500
 // After a rescue, the whole flock is shown in its feathers for this long before the replay.
 const reveal_time = 2600
 
-pub type Screen = flock | replay
+pub type Screen = title | flock | replay
 
-pub var screen = Screen.flock
+pub var screen = Screen.title
 pub var evening = Evening(linked_beach() else random_beach())
 
 // The birds move by this clock, which is in milliseconds and starts again with each round.
@@ -26,7 +26,7 @@ fn linked_beach() -> Int? { (try router.query("beach")).to_int() }
 fn random_beach() -> Int { 1 + Random.below(99_999) }
 
 task keep_time {
-  run while @screen == :flock and not @is_paused
+  run while @screen != :replay and not @is_paused
 
   var frames = Frames()
   loop {
@@ -34,6 +34,10 @@ task keep_time {
     @time += gap
     if @evening.verdict() is some(made) and @time > made.watched + reveal_time { @screen = :replay }
   }
+}
+
+pub fn begin() {
+  if @screen == :title { start_watching() }
 }
 
 pub fn toggle_pause() { @is_paused = not @is_paused }

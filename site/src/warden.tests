@@ -9,6 +9,7 @@ pub fn open_first_round() -> BrowserTab {
   tab = open_blank_tab()
   tab.visit("/?beach=7")
   tab.set_frame_rate(5)
+  tab.click("Begin the watch")
   wait(1s)
   tab
 }

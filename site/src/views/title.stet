@@ -1,0 +1,52 @@
+// The first screen, where a plover melts into its dots and back again.
+import math { tau }
+import ../figure/point { smooth }
+import ../figure/pose { Pose }
+import ../game
+import ../paint/close_up { paint_close_up }
+import ../paint/surface { Surface }
+import ../rules/anatomy { Dot }
+import ../rules/bird { Bird }
+import ../rules/routine { Crossing, Routine }
+import ./animation { Animation }
+
+const crossing = Crossing { dash_at: 1, peck_at: 3 }
+
+const host = Bird {
+  role: :actor(:novice),
+  favored: :right_wing,
+  strain: :dash,
+  routine: Routine { out: crossing, back: crossing },
+}
+
+const melting_period = 9000.0
+
+fn paint_host(surface: Surface) {
+  plumage = smooth(0.5 + 1.3 * (tau * F64(game.time) / melting_period).cos())
+  paint_close_up(surface, Pose(host, game.time), Dot.all, plumage)
+}
+
+pub view Title() {
+  <section class="title">
+    <div
+      class="host"
+      role="img"
+      aria-label="A plover with a trailing wing, fading into points of light"
+    >
+      <Animation on.frame={paint_host(value)}/>
+    </div>
+    <div class="story">
+      <p>
+        "A plover will fake an injury to lure you away from its nest. You’re the beach warden, "
+        "and at dusk all you can see of a bird is a few points of light."
+      </p>
+      <p>
+        <strong class="honest">"A hurt bird"</strong>" favors the same joint, whatever it’s doing."
+      </p>
+      <p><strong>"An actor"</strong>" forgets for a moment, as it turns or dashes."</p>
+      <div class="row">
+        <button class="primary" autofocus on.click={game.begin()}>"Begin the watch"</button>
+      </div>
+    </div>
+  </section>
+}

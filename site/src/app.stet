@@ -3,6 +3,7 @@ import ./game
 import ./rules/levels { round_count }
 import ./views/backdrop { Sand, Sky }
 import ./views/flock { Flock }
+import ./views/log { WardensLog }
 import ./views/replay { Replay }
 import ./views/title { Title }
 import ./views/top_bar { TopBar }
@@ -19,6 +20,7 @@ view Page() {
       <Sand/>
       match game.screen {
         :title => <Title/>
+        :log => <WardensLog/>
         :flock => <Flock/>
         :replay => if game.evening.verdict() is some(rescue) { <Replay first={rescue.picked}/> }
       }
@@ -31,6 +33,9 @@ view Headline() {
     if game.screen == :title {
       <h1>"The Plover’s Act"</h1>
       <p>"One bird is hurt. The rest are only acting."</p>
+    } else if game.screen == :log {
+      <h1>{words.rank(game.evening.stars())}</h1>
+      <p>{words.summary(game.evening)}</p>
     } else if game.evening.verdict() is some(rescue) {
       <h1>{words.verdict_title(rescue)}</h1>
       <p>{words.verdict_detail(rescue)}</p>

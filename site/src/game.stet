@@ -1,5 +1,7 @@
 // The state of the game, and everything that the warden can do to it.
+import json { Json }
 import router
+import storage
 import ./frames { Frames }
 import ./rules/evening { Evening }
 
@@ -9,7 +11,7 @@ const settling_time = 500
 // After a rescue, the whole flock is shown in its feathers for this long before the replay.
 const reveal_time = 2600
 
-pub type Screen = title | flock | replay
+pub type Screen = title | flock | replay | log
 
 pub var screen = Screen.title
 pub var evening = Evening(linked_beach() else random_beach())
@@ -20,6 +22,12 @@ pub var is_paused = false
 
 // The places of the birds that the warden has noted down as acting.
 pub var marked = Set<Int>()
+
+data Logbook { best_stars: Int = 0 }
+Logbook is Json
+
+live logbook = storage.slot("logbook", Logbook {})
+pub live best_stars = max(@logbook.value.best_stars, @evening.stars())
 
 fn linked_beach() -> Int? { (try router.query("beach")).to_int() }
 
@@ -32,8 +40,12 @@ task keep_time {
   loop {
     gap = await frames.next()
     @time += gap
-    if @evening.verdict() is some(made) and @time > made.watched + reveal_time { @screen = :replay }
+    if @screen == :flock and is_reveal_over() { @screen = :replay }
   }
+}
+
+fn is_reveal_over() -> Bool {
+  @evening.verdict() is some(made) and @time > made.watched + reveal_time
 }
 
 pub fn begin() {
@@ -48,11 +60,24 @@ pub fn toggle_mark(place: Int) {
 
 pub fn rescue(place: Int) {
   if @time < settling_time and not @is_paused { return }
-  if @evening.rescue(place, @time) { @is_paused = false }
+  if not @evening.rescue(place, @time) { return }
+  @is_paused = false
+  if @evening.is_over() { keep_best(@evening.stars()) }
+}
+
+fn keep_best(stars: Int) {
+  @logbook.change(saved => saved.best_stars = max(saved.best_stars, stars))
 }
 
 pub fn go_on() {
-  if @evening.next_round() { start_watching() }
+  if @evening.is_over() { @screen = :log } else if @evening.next_round() { start_watching() }
+}
+
+pub fn visit_another_beach() {
+  // Otherwise the address would go on naming the beach that a friend's link led to.
+  if linked_beach() is not none { router.replace("?") }
+  @evening = Evening(random_beach())
+  start_watching()
 }
 
 fn start_watching() {

@@ -1,7 +1,7 @@
 // What the page says about each round and each bird.
 import ./rules/bird { Bird, degree }
-import ./rules/evening { Rescue }
-import ./rules/levels { RoundIndex }
+import ./rules/evening { Evening, Rescue, most_stars }
+import ./rules/levels { RoundIndex, round_count }
 
 pub const names: List<Text> = ["Ash", "Bay", "Cove", "Dune", "Ebb", "Fern"]
 
@@ -53,4 +53,17 @@ pub fn evidence(bird: Bird, name: Str) -> Text {
   seconds = (F64(bird.telltale()) / 1000.0).to_fixed(1)
   "In a {bird.strain.name} at {seconds} seconds, {name} forgot, and its {bird.favored.label} "
     + "reached {reached}°. A hurt one stops at {limb.limit}°."
+}
+
+pub table rank(stars: Int) -> Str {
+  24      => "The plovers give up"
+  19..=23 => "Head warden"
+  13..=18 => "A sharp pair of eyes"
+  7..=12  => "A promising volunteer"
+  else    => "Fooled like a fox"
+}
+
+pub fn summary(evening: Evening) -> Text {
+  rescued = evening.rescues.count(rescue => rescue.is_right())
+  "You rescued {rescued} of {round_count} hurt birds, and earned {evening.stars()} of {most_stars} stars."
 }

@@ -45,6 +45,8 @@ pub fn Evening.new(beach: Int) -> Evening {
 // This round's rescue, once it has been made.
 pub fn Evening.verdict(self) -> Rescue? { @rescues.get(@index) }
 
+pub fn Evening.is_over(self) -> Bool { @rescues.size == round_count }
+
 pub fn Evening.stars(self) -> Int { @rescues.sum(rescue => Int(rescue.stars())) }
 
 // Returns false if this round has had its rescue, or there's no such bird.

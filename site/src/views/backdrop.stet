@@ -4,7 +4,7 @@ import ../paint/scenery { paint_sand, paint_sky }
 import ../paint/surface { Surface }
 
 // The most that the sky darkens in a millisecond, so that the sun is seen to sink.
-const fading_rate = 0.0002
+const fading_rate = 0.0003
 
 pub view Sky(darkness: F64) {
   fn follow(canvas: HTMLCanvasElement) {

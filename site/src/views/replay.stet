@@ -36,7 +36,7 @@ pub view Replay(first: Int) {
       <Player key={@place} bird={@birds[@place]} name={names[@place]}/>
     </tabs.Panel>
     <button class="primary onward" autofocus on.click={game.go_on()}>
-      "Next round"
+      if game.evening.is_over() { "See your log" } else { "Next round" }
       <Icon name={icons.arrow_right}/>
     </button>
   </section>

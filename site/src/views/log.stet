@@ -1,0 +1,62 @@
+// The end of the evening: each round's hurt bird, in feathers if it was rescued.
+import browser
+import icons { Icon }
+import ../figure/pose { Pose }
+import ../game
+import ../paint/close_up { paint_close_up }
+import ../rules/anatomy { Dot }
+import ../rules/evening { Rescue }
+import ../rules/round { Round }
+import ../words { names }
+import ./animation { Animation }
+import ./stars { Stars }
+
+pub view WardensLog() {
+  <section class="log" aria-label="The warden’s log">
+    <ol>
+      for index, rescue in game.evening.rescues key index {
+        <Entry round={Round.deal(game.evening.beach, index)} rescue={rescue}/>
+      }
+    </ol>
+    <p class="best">"Your best evening: {game.best_stars.with_noun("star", "stars")}"</p>
+    <Farewell/>
+  </section>
+}
+
+view Entry(round: Round, rescue: Rescue) {
+  live bird = round.birds[round.hurt]
+  live plumage = if rescue.is_right() { 1.0 } else { 0.0 }
+
+  <li>
+    <div class="portrait">
+      <Animation on.frame={paint_close_up(value, Pose(@bird, game.time), Dot.all, @plumage)}/>
+    </div>
+    <h2>
+      "{names[round.hurt]}, " if rescue.is_right() { "rescued" } else { "missed" }
+    </h2>
+    <p>"{@bird.favored.label}, {round.dot_count} dots"</p>
+    <Stars count={rescue.stars()}/>
+  </li>
+}
+
+view Farewell() {
+  var notice = ""
+
+  action copy_link() {
+    skip if running
+
+    page_address = window.location.href.cut('#').0.cut('?').0
+    link = "{page_address}?beach={game.evening.beach}"
+    @notice = if await Clipboard.write(link) { "Link copied. It has the same birds." } else { link }
+  }
+
+  <div class="row">
+    <button class="primary" autofocus on.click={game.visit_another_beach()}>
+      "Watch another beach"
+    </button>
+    <button class="ghost" on.click={copy_link()}>
+      <Icon name={icons.link}/>"Challenge a friend"
+    </button>
+  </div>
+  <p role="status">{@notice}</p>
+}

@@ -1,0 +1,51 @@
+import test_tabs { BrowserTab, css, wait }
+import ../warden { go_to_next_round, hurt_birds, open_first_round, wait_for_replay }
+
+with test_tabs
+
+// Ash is never the hurt bird on beach 7.
+fn play_evening(tab: BrowserTab, fooled_in: [Int]) {
+  for index, name in hurt_birds {
+    wait(1s)
+    tab.click(if fooled_in.has(index + 1) { "Rescue Ash" } else { "Rescue {name}" })
+    if index < 7 { go_to_next_round(tab) }
+  }
+
+  wait_for_replay(tab)
+  tab.click("See your log")
+}
+
+test "the log lists each hurt bird, saves a best score, and offers a link to the same birds" {
+  set_time_limit(120s)
+  tab = open_first_round()
+  play_evening(tab, [2, 8])
+  expect tab.texts(css(".headline > *"))
+    == ["A sharp pair of eyes", "You rescued 6 of 8 hurt birds, and earned 18 of 24 stars."]
+  expect tab.texts(css(".log li")) == [
+    "Bay, rescued neck, 12 dots",
+    "Cove, missed right wing, 11 dots",
+    "Cove, rescued left leg, 10 dots",
+    "Dune, rescued left leg, 9 dots",
+    "Dune, rescued left leg, 7 dots",
+    "Cove, rescued right wing, 6 dots",
+    "Cove, rescued left wing, 5 dots",
+    "Dune, missed neck, 3 dots",
+  ]
+
+  expect tab.count(css(".log .earned")) == 18
+  expect tab.stored(:local, "logbook") == `{"best_stars":18}`
+  tab.click("Challenge a friend")
+  link = tab.copied() else ""
+  expect link.starts_with("http") and link.ends_with("/?beach=7")
+}
+
+test "a worse evening keeps the old best, and another beach starts afresh" {
+  set_time_limit(120s)
+  tab = open_first_round()
+  tab.store(:local, "logbook", `{"best_stars":20}`)
+  play_evening(tab, [1, 2, 3, 4, 5, 6, 7, 8])
+  expect tab.texts(css("h1, .best")) == ["Fooled like a fox", "Your best evening: 20 stars"]
+  tab.click("Watch another beach")
+  expect tab.texts(css(".progress > *")) == ["Round 1 of 8", "12 dots", "0 stars"]
+  expect not tab.address().contains("beach")
+}

@@ -3,6 +3,7 @@ import ./game
 import ./rules/levels { round_count }
 import ./views/backdrop { Sand, Sky }
 import ./views/flock { Flock }
+import ./views/guide { Guide }
 import ./views/log { WardensLog }
 import ./views/replay { Replay }
 import ./views/title { Title }
@@ -25,6 +26,7 @@ view Page() {
         :replay => if game.evening.verdict() is some(rescue) { <Replay first={rescue.picked}/> }
       }
     </div>
+    if game.is_guide_open { <Guide on.close={game.close_guide()}/> }
   </main>
 }
 

@@ -19,6 +19,7 @@ pub var evening = Evening(linked_beach() else random_beach())
 // The birds move by this clock, which is in milliseconds and starts again with each round.
 pub var time = 0
 pub var is_paused = false
+pub var is_guide_open = false
 
 // The places of the birds that the warden has noted down as acting.
 pub var marked = Set<Int>()
@@ -34,7 +35,7 @@ fn linked_beach() -> Int? { (try router.query("beach")).to_int() }
 fn random_beach() -> Int { 1 + Random.below(99_999) }
 
 task keep_time {
-  run while @screen != :replay and not @is_paused
+  run while @screen != :replay and not @is_paused and not @is_guide_open
 
   var frames = Frames()
   loop {
@@ -51,6 +52,10 @@ fn is_reveal_over() -> Bool {
 pub fn begin() {
   if @screen == :title { start_watching() }
 }
+
+pub fn open_guide() { @is_guide_open = true }
+
+pub fn close_guide() { @is_guide_open = false }
 
 pub fn toggle_pause() { @is_paused = not @is_paused }
 

@@ -1,4 +1,5 @@
 // What the page says about each round and each bird.
+import ./rules/anatomy { Limb }
 import ./rules/bird { Bird, degree }
 import ./rules/evening { Evening, Rescue, most_stars }
 import ./rules/levels { RoundIndex, round_count }
@@ -66,4 +67,16 @@ pub table rank(stars: Int) -> Str {
 pub fn summary(evening: Evening) -> Text {
   rescued = evening.rescues.count(rescue => rescue.is_right())
   "You rescued {rescued} of {round_count} hurt birds, and earned {evening.stars()} of {most_stars} stars."
+}
+
+pub table injury(limb: Limb) -> Str {
+  :wing => "Trailing wing"
+  :leg  => "Stiff leg"
+  :neck => "Bowed neck"
+}
+
+pub table field_note(limb: Limb) -> Str {
+  :wing => "One wingtip hangs far below the tail. Keep your eye on that dot in a turn or a dash: if it ever rises to the tail, it’s an act."
+  :leg  => "One leg stays straight, and its foot skims the sand. Keep your eye on that foot in a turn or a dash: if it steps high, it’s an act."
+  :neck => "The head hangs level with the breast. Keep your eye on the head in a turn or a dash: if it pops up, it’s an act."
 }

@@ -38,6 +38,12 @@ pub fn Crossing.move_at(self, beat: Int) -> Move {
 // `head_start` is how far into its lap the bird is when the round begins.
 pub data Routine { out: Crossing, back: Crossing, head_start: LapTime = 0 }
 
+// This is for birds that are on show, outside any round.
+pub const demonstration = Routine {
+  out: Crossing { dash_at: 1, peck_at: 3 },
+  back: Crossing { dash_at: 1, peck_at: 3 },
+}
+
 pub fn Routine.lap_time(self, time: Int) -> LapTime {
   (time.floor_mod(lap_length) + @head_start) % lap_length
 }

@@ -7,16 +7,14 @@ import ../paint/close_up { paint_close_up }
 import ../paint/surface { Surface }
 import ../rules/anatomy { Dot }
 import ../rules/bird { Bird }
-import ../rules/routine { Crossing, Routine }
+import ../rules/routine { demonstration }
 import ./animation { Animation }
-
-const crossing = Crossing { dash_at: 1, peck_at: 3 }
 
 const host = Bird {
   role: :actor(:novice),
   favored: :right_wing,
   strain: :dash,
-  routine: Routine { out: crossing, back: crossing },
+  routine: demonstration,
 }
 
 const melting_period = 9000.0
@@ -46,6 +44,7 @@ pub view Title() {
       <p><strong>"An actor"</strong>" forgets for a moment, as it turns or dashes."</p>
       <div class="row">
         <button class="primary" autofocus on.click={game.begin()}>"Begin the watch"</button>
+        <button class="ghost" on.click={game.open_guide()}>"Show me how"</button>
       </div>
     </div>
   </section>

@@ -5,5 +5,7 @@ header {
   padding: 0 clamp(0.75rem, 2vw, 1.5rem);
 }
 
+button { margin-left: auto }
+
 .progress { display: flex; gap: 1.1em; color: #d5cfe8; white-space: nowrap }
 .progress strong { color: var(--lamp) }

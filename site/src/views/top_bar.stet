@@ -1,9 +1,13 @@
+import icons { Icon }
 import ../game
 import ../rules/levels { round_count }
 
 pub view TopBar() {
   <header>
     if game.screen is :flock | :replay { <Progress/> }
+    <button class="small ghost" on.click={game.open_guide()}>
+      <Icon name={icons.book_open}/>"Field guide"
+    </button>
   </header>
 }
 

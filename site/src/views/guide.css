@@ -1,0 +1,12 @@
+.guide { width: min(46rem, 100vw - 1rem); max-width: none; background: #151328; color: var(--ink) }
+h2 { font: 500 1.7rem / 1.1 var(--font-heading) }
+p { min-height: 3em; font-size: 1rem }
+
+.pair { display: grid; grid-template-columns: 1fr 1fr }
+figure { margin: 0 }
+figure div { position: relative; height: clamp(7rem, min(28dvh, 38vw), 17rem) }
+figcaption { color: var(--ink); font: italic 1.25rem var(--font-heading); text-align: center }
+.slipping { color: var(--slip) }
+
+.fader { display: flex; align-items: center; justify-content: center; gap: 0.75rem; color: var(--faint-ink) }
+.fader input { width: min(16rem, 50%) }

@@ -1,5 +1,6 @@
 // The Plover's Act: find the one hurt bird among actors that are shown only as points of light.
 import ./game
+import ./keys
 import ./rules/levels { round_count }
 import ./views/backdrop { Sand, Sky }
 import ./views/flock { Flock }
@@ -11,7 +12,7 @@ import ./views/top_bar { TopBar }
 import ./words
 
 view Page() {
-  <main class="dark">
+  <main class="dark" on.keydown={keys.press(event)}>
     <div class="sky">
       <Sky darkness={F64(game.evening.index) / F64(round_count - 1)}/>
       <TopBar/>

@@ -10,3 +10,5 @@ figcaption { color: var(--ink); font: italic 1.25rem var(--font-heading); text-a
 
 .fader { display: flex; align-items: center; justify-content: center; gap: 0.75rem; color: var(--faint-ink) }
 .fader input { width: min(16rem, 50%) }
+
+.keys { margin-top: 0.75rem; min-height: 0; color: var(--faint-ink); font-size: 0.875rem; text-align: center }

@@ -1,6 +1,7 @@
 // The field guide: a hurt bird and an actor in step with each other, so that only the slip differs.
 import icons { Icon }
 import widgets/dialog
+import widgets/shortcuts { KeyCaps }
 import widgets/tabs
 import ../figure/pose { Pose }
 import ../frames { Frames }
@@ -56,6 +57,10 @@ pub view Guide(on.close) {
       <input type="range" aria-label="Feathers" min="0" max="100" value={edit @feather_percent}/>
       "Feathers"
     </div>
+    <p class="keys wide-only">
+      "In a round, a bird’s initial such as " <KeyCaps keys="a"/> " marks it as acting, "
+      <KeyCaps keys="shift+a"/> " rescues it, and " <KeyCaps keys="p"/> " pauses."
+    </p>
   </dialog.Dialog>
 }
 

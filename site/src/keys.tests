@@ -1,0 +1,30 @@
+import test_tabs { css }
+import ./warden { open_first_round, wait_for_replay }
+
+with test_tabs
+
+test "a round can be played from the keyboard" {
+  tab = open_first_round()
+  tab.press("a")
+  expect tab.texts(css(".marked h2")) == ["Ash"]
+  tab.press("p")
+  expect tab.is_visible("Resume")
+  tab.press("shift+b")
+  expect tab.texts(css("h1")) == ["Bay really was hurt"]
+
+  // There's no Resume button during the reveal, so a pause here would never end.
+  tab.press("p")
+  wait_for_replay(tab)
+  tab.press("enter")
+  expect tab.texts(css("h1")) == ["The broken wing"]
+}
+
+test "a key doesn't rescue a bird that isn't there, or one that's behind the guide" {
+  tab = open_first_round()
+  tab.press("shift+c")
+  tab.press("?")
+  expect tab.is_visible("Trailing wing")
+  tab.press("shift+a")
+  tab.click("Close")
+  expect tab.texts(css("h1")) == ["Two bowed heads"]
+}

@@ -10,7 +10,6 @@
   --lamp: #ffc478;
   --honest: #86e3ce;
   --slip: #ff8f7a;
-  --edge: rgb(190 180 235 / 0.2);
   background: #0c0b17;
 }
 
@@ -57,3 +56,13 @@ main {
 .headline p { margin-top: 0.3rem; color: var(--ink); font-size: clamp(0.875rem, min(2.4vw, 2.2dvh), 1.15rem); line-height: 1.35 }
 
 @keyframes appear { from { opacity: 0 } }
+
+/* On a short screen, the sky gives way to the birds. */
+@media (max-height: 44rem) {
+  main { grid-template-rows: minmax(24dvh, auto) 1fr }
+  .headline { padding-bottom: 2rem }
+}
+
+@media (max-height: 32rem) and (min-width: 46rem) {
+  .headline { margin-top: -2.2rem; pointer-events: none }
+}

@@ -9,5 +9,5 @@ pub fn paint_lights(pen: Pen, pose: Pose, dots: [Dot], brightness: F64) {
   for place in places { glow(pen, place, 14.0, "255 190 105", 0.85 * brightness) }
 
   // The cores go on last, so that no dot is lost in its neighbor's halo.
-  for place in places { disc(pen, place, 3.3, "rgb(255 248 226 / {brightness})") }
+  for place in places { disc(pen, place, 3.7, "rgb(255 248 226 / {brightness})") }
 }

@@ -51,8 +51,8 @@ footer { display: flex; align-items: center; justify-content: center; gap: 1rem;
 @media (max-aspect-ratio: 4 / 5) {
   div.flock { --columns: 1; --rows: var(--birds) }
   li { flex-direction: row }
-  .tag { flex-wrap: wrap; align-content: end; gap: 0.2rem 0; width: 7rem; height: auto }
-  .tag button { padding-inline: 0.5rem }
+  .tag { flex-wrap: wrap; align-content: end; gap: 0.2rem; width: 7.25rem; height: auto }
+  .tag button { min-width: 2.5rem; padding-inline: 0.5rem }
   .tag button span { display: none }
   h2 { width: 100%; margin: 0; font-size: 1.1rem; text-align: center }
 }

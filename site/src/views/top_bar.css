@@ -7,5 +7,5 @@ header {
 
 button { margin-left: auto }
 
-.progress { display: flex; gap: 1.1em; color: #d5cfe8; white-space: nowrap }
+.progress { display: flex; gap: min(1.1em, 2.5vw); color: #d5cfe8; white-space: nowrap }
 .progress strong { color: var(--lamp) }

@@ -23,6 +23,7 @@ pub fn paint_feathers(pen: Pen, pose: Pose) {
   paint_leg(pen, pose, legs[0], shaded_orange)
   paint_leg(pen, pose, legs[1], orange)
   paint_body(pen, pose)
+  paint_back(pen, pose)
   paint_wing(pen, pose, wings[1])
   paint_neck(pen, pose)
   paint_head(pen, pose)
@@ -62,13 +63,18 @@ fn paint_body(pen: Pen, pose: Pose) {
     (-72, 15), (-36, 27), (-6, 40), (32, 37), (46, 12), (30, -15), (-10, -18), (-38, 5), (-66, 9),
   ])
   pen.fill()
-  pen.fill_style = sandy
+}
+
+// The brown of the back darkens toward the tail.
+fn paint_back(pen: Pen, pose: Pose) {
+  tail = pose.dot(:tail)
+  back = pen.create_radial_gradient(tail.x, tail.y, 4, tail.x, tail.y, 44)
+  back.add_color_stop(0, "#5d4a3e")
+  back.add_color_stop(1, sandy)
+  pen.fill_style = back
   trace_profile(pen, pose, [
     (-73, 15), (-36, 28), (-6, 41), (30, 37), (30, 20), (-14, 15), (-44, 14), (-66, 10),
   ])
-  pen.fill()
-  pen.fill_style = "#5d4a3e"
-  trace_profile(pen, pose, [(-73, 15), (-54, 22), (-54, 12), (-67, 10)])
   pen.fill()
 }
 
@@ -130,8 +136,8 @@ fn paint_feather(pen: Pen, root: Point, end: Point, width: F64, color: Str) {
 
 fn paint_neck(pen: Pen, pose: Pose) {
   (base, head) = (pose.on_body(21.0, 16.0), pose.dot(:head))
-  disc(pen, base.toward(head, 0.42), 18.0, black)
-  disc(pen, base.toward(head, 0.72), 16.6, white)
+  disc(pen, base.toward(head, 0.44), 17.2, black)
+  line(pen, [base.toward(head, 0.7), head], 2.0 * head_radius, white)
 }
 
 fn paint_head(pen: Pen, pose: Pose) {

@@ -7,7 +7,6 @@ import ../paint/close_up { paint_close_up }
 import ../rules/anatomy { Dot }
 import ../rules/evening { Rescue }
 import ../rules/round { Round }
-import ../words { names }
 import ./animation { Animation }
 import ./stars { Stars }
 
@@ -15,7 +14,7 @@ pub view WardensLog() {
   <section class="log" aria-label="The warden’s log">
     <ol>
       for index, rescue in game.evening.rescues key index {
-        <Entry round={Round.deal(game.evening.beach, index)} rescue={rescue}/>
+        <Entry number={index + 1} round={Round.deal(game.evening.beach, index)} rescue={rescue}/>
       }
     </ol>
     <p class="best">"Your best evening: {game.best_stars.with_noun("star", "stars")}"</p>
@@ -23,7 +22,7 @@ pub view WardensLog() {
   </section>
 }
 
-view Entry(round: Round, rescue: Rescue) {
+view Entry(number: Int, round: Round, rescue: Rescue) {
   live bird = round.birds[round.hurt]
   live plumage = if rescue.is_right() { 1.0 } else { 0.0 }
 
@@ -32,7 +31,7 @@ view Entry(round: Round, rescue: Rescue) {
       <Animation on.frame={paint_close_up(value, Pose(@bird, game.time), Dot.all, @plumage)}/>
     </div>
     <h2>
-      "{names[round.hurt]}, " if rescue.is_right() { "rescued" } else { "missed" }
+      "Round {number}: " if rescue.is_right() { "rescued" } else { "missed" }
     </h2>
     <p>"{@bird.favored.label}, {round.dot_count} dots"</p>
     <Stars count={rescue.stars()}/>
@@ -51,9 +50,7 @@ view Farewell() {
   }
 
   <div class="row">
-    <button class="primary" autofocus on.click={game.visit_another_beach()}>
-      "Watch another beach"
-    </button>
+    <button class="primary" on.click={game.visit_another_beach()}>"Watch another beach"</button>
     <button class="ghost" on.click={copy_link()}>
       <Icon name={icons.link}/>"Challenge a friend"
     </button>

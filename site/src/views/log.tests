@@ -12,7 +12,10 @@ fn play_evening(tab: BrowserTab, fooled_in: [Int]) {
   }
 
   wait_for_replay(tab)
-  tab.click("See your log")
+
+  // The second press mustn't skip past the log.
+  tab.press_in("See your log", "enter")
+  tab.press("enter")
 }
 
 test "the log lists each hurt bird, saves a best score, and offers a link to the same birds" {
@@ -22,14 +25,14 @@ test "the log lists each hurt bird, saves a best score, and offers a link to the
   expect tab.texts(css(".headline > *"))
     == ["A sharp pair of eyes", "You rescued 6 of 8 hurt birds, and earned 18 of 24 stars."]
   expect tab.texts(css(".log li")) == [
-    "Bay, rescued neck, 12 dots",
-    "Cove, missed right wing, 11 dots",
-    "Cove, rescued left leg, 10 dots",
-    "Dune, rescued left leg, 9 dots",
-    "Dune, rescued left leg, 7 dots",
-    "Cove, rescued right wing, 6 dots",
-    "Cove, rescued left wing, 5 dots",
-    "Dune, missed neck, 3 dots",
+    "Round 1: rescued neck, 12 dots",
+    "Round 2: missed right wing, 11 dots",
+    "Round 3: rescued left leg, 10 dots",
+    "Round 4: rescued left leg, 9 dots",
+    "Round 5: rescued left leg, 7 dots",
+    "Round 6: rescued right wing, 6 dots",
+    "Round 7: rescued left wing, 5 dots",
+    "Round 8: missed neck, 3 dots",
   ]
 
   expect tab.count(css(".log .earned")) == 18

@@ -71,3 +71,9 @@ test "a stray click as a round opens rescues nobody" {
   tab.click(patch(1))
   expect tab.texts(css("h1")) == ["The broken wing"]
 }
+
+test "random play never breaks the page" {
+  set_time_limit(120s)
+  tab = open_first_round()
+  tab.run_random_steps(40)
+}

@@ -63,6 +63,7 @@ pub fn lit_dots(joint: Joint, count: DotCount) -> List<Dot> {
   }
 
   claim result.size == count
+  claim never panics
 
   hinge = joint.hinge()
   var lit: List<Dot> = [hinge.anchor, hinge.pivot, hinge.tip]

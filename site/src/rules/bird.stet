@@ -24,6 +24,8 @@ pub data Bird { role: Role, favored: Joint, strain: Strain, routine: Routine }
 pub fn Bird.is_hurt(self) -> Bool { @role == :hurt }
 
 pub fn Bird.bend(self, joint: Joint, time: Int) -> Int {
+  claim never panics
+
   // A hurt joint never exceeds its limit.
   claim if @role == :hurt and joint == @favored { 0 <= result <= joint.limb.limit * degree }
 
@@ -68,6 +70,8 @@ table best_heading(joint: Joint) -> Heading {
 
 // The time in the first lap that best tells the truth about this bird.
 pub fn Bird.telltale(self) -> LapTime {
+  claim never panics
+
   @routine.time_of(@routine.beat_of(@strain, best_heading(@favored)), peak_phase(@favored))
 }
 

@@ -3,7 +3,9 @@ import test_tabs { css, wait }
 import ./figure/pose { Pose }
 import ./rules/anatomy { Dot }
 import ./rules/round { Round }
-import ./warden { colors_in_patch, is_light, go_to_next_round, open_first_round, patch }
+import ./warden {
+  colors_in_patch, is_light, go_to_next_round, open_first_round, open_last_round, patch,
+}
 
 with test_tabs
 
@@ -39,5 +41,20 @@ test "a bird is only its dots until the rescue, and then has feathers" {
     way = List.filled_by(5, step => Pose(bird, 1200 + 100 * step).on_body(-10.0, 14.0))
     expect colors_in_patch(tab, patch(place), way)
       .any(color => color.a == 255 and not is_light(color))
+  }
+}
+
+test "with three dots left, each bird shows its own hinge, moving at the true speed" {
+  set_time_limit(120s)
+  tab = open_last_round()
+  wait(3s)
+  tab.click("Pause")
+  wait(400ms)
+  neck: List<Dot> = [:tail, :breast, :head]
+  wing: List<Dot> = [:tail, :shoulder, :left_wingtip]
+  leg: List<Dot> = [:hip, :left_hock, :left_foot]
+  for place, dots in [neck, wing, leg, neck, leg, wing] {
+    pose = Pose(Round.deal(7, 7).birds[place], 3000)
+    expect colors_in_patch(tab, patch(place), dots.map(dot => pose.dot(dot))).all(is_light)
   }
 }

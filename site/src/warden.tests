@@ -23,6 +23,17 @@ pub fn go_to_next_round(tab: BrowserTab) {
   tab.click("Next round")
 }
 
+pub fn open_last_round() -> BrowserTab {
+  tab = open_first_round()
+  for _ in 0..7 {
+    wait(1s)
+    tab.click("Rescue Ash")
+    go_to_next_round(tab)
+  }
+
+  tab
+}
+
 pub fn patch(place: Int) -> Text { css(".flock li:nth-child({place + 1}) canvas") }
 
 // The colors at places in a patch, which is 530 by 162 with the sand 14 above its bottom edge.

@@ -18,6 +18,13 @@ fn play_evening(tab: BrowserTab, fooled_in: [Int]) {
   tab.press("enter")
 }
 
+// This looks at the middle of the body, which has no dot.
+fn has_feathers(tab: BrowserTab, round: Int) -> Bool {
+  canvas = css(".log li:nth-child({round}) canvas")
+  box = tab.bounding_box(canvas)
+  tab.color_at(canvas, box.width / 2.0, box.height * 0.52).a == 255
+}
+
 test "the log lists each hurt bird, saves a best score, and offers a link to the same birds" {
   set_time_limit(120s)
   tab = open_first_round()
@@ -35,6 +42,7 @@ test "the log lists each hurt bird, saves a best score, and offers a link to the
     "Round 8: missed neck, 3 dots",
   ]
 
+  expect has_feathers(tab, 1) and not has_feathers(tab, 2)
   expect tab.count(css(".log .earned")) == 18
   expect tab.stored(:local, "logbook") == `{"best_stars":18}`
   tab.click("Challenge a friend")

@@ -1,6 +1,6 @@
 import test_tabs { BrowserTab, TestColor, css, role, wait }
 import ../figure/point { Point }
-import ../warden { open_first_round, wait_for_replay }
+import ../warden { is_light, open_first_round, open_last_round, wait_for_replay }
 
 with test_tabs
 
@@ -97,4 +97,21 @@ test "the chart has a red peak for the actor, and stays green and low for the hu
 
   // Above that, there's only the faint shading of Bay's turn.
   expect 25 < color_in_trace(tab, 1.5, 100.0).a < 35
+}
+
+test "a master's smaller slip is reported as it is, and each bird's replay starts afresh" {
+  set_time_limit(120s)
+  tab = open_last_round()
+  wait(1s)
+  tab.click("Rescue Cove")
+  wait_for_replay(tab)
+  scrub_to(tab, 1500)
+  expect tab.texts(css(".gauge strong, .notes p")) == [
+    "69°",
+    "In a dash at 10.5 seconds, Cove forgot, and its left leg reached 69°. A hurt one stops at 20°.",
+  ]
+
+  expect is_light(color_in_trace(tab, 1.5, 69.0))
+  tab.click(role(:tab, "Dune"))
+  expect tab.value("Replay position") == "0" and tab.is_visible("Pause")
 }

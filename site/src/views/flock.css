@@ -47,12 +47,12 @@ footer { display: flex; align-items: center; justify-content: center; gap: 1rem;
 .stakes > span { min-width: 7.5em; font-variant-numeric: tabular-nums }
 .pause { min-width: 6.5rem }
 
-/* An upright screen has one bird to a row, with its buttons beside it. */
+/* An upright screen has one bird to a row. In a large flock, the buttons go beside it. */
 @media (max-aspect-ratio: 4 / 5) {
   div.flock { --columns: 1; --rows: var(--birds) }
-  li { flex-direction: row }
-  .tag { flex-wrap: wrap; align-content: end; gap: 0.2rem; width: 7.25rem; height: auto }
-  .tag button { min-width: 2.5rem; padding-inline: 0.5rem }
-  .tag button span { display: none }
-  h2 { width: 100%; margin: 0; font-size: 1.1rem; text-align: center }
+  .large li { flex-direction: row }
+  .large .tag { flex-wrap: wrap; align-content: end; gap: 0.2rem; width: 7.25rem; height: auto }
+  .large button { min-width: 2.5rem; padding-inline: 0.5rem }
+  .large button span { display: none }
+  .large h2 { width: 100%; margin: 0; font-size: 1.1rem; text-align: center }
 }

@@ -19,7 +19,9 @@ live plumage = match game.evening.verdict() {
 }
 
 pub view Flock() {
-  <div class="flock flock-of-{game.evening.round.birds.size}">
+  live size = game.evening.round.birds.size
+
+  <div class="flock flock-of-{@size}" class.large={@size > 3}>
     <ul aria-label="The birds">
       for place, bird in game.evening.round.birds key place { <Suspect place={place} bird={bird}/> }
     </ul>

@@ -42,8 +42,8 @@ pub fn foot_x(routine: Routine, leg: Joint, time: Int) -> F64 {
 
 // How far through its step the bird is, from 0 to 1.
 pub fn step_share(routine: Routine, time: Int) -> F64 {
-  (start, end) = step_around(routine, time)
-  F64(time - start) / F64(end - start)
+  length = routine.move(time).step_length
+  F64(routine.phase(time) % length) / F64(length)
 }
 
 // Where the foot that bears the weight is planted.

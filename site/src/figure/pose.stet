@@ -8,6 +8,7 @@ import math { pi }
 import ../rules/anatomy { Dot, Joint }
 import ../rules/bird { Bird, degree }
 import ../rules/effort { surge, swinging_leg, whole }
+import ../rules/routine { LapTime, Routine, lap_length }
 import ./gait
 import ./point { Point }
 
@@ -33,25 +34,48 @@ pub type Pose {
   left_thigh: F64,   // A thigh's angle is measured forward from straight down.
   right_thigh: F64,
 }
+  claim @bends.size == Joint.all.size
 
 pub fn Pose.new(bird: Bird, time: Int) -> Pose {
-  x = gait.body_x(bird.routine, time)
-  yaw = gait.yaw(bird.routine, time)
-  bends = Joint.all.map(joint => (F64(bird.bend(joint, time)) / F64(degree)).to_radians())
+  claim never panics
+
+  stand(bird.routine, time.floor_mod(lap_length), pitch(bird, time), bends_of(bird, time))
+}
+
+// The player sees dots and not bends, so the act has to be perfect in those too. Except while it's
+// forgetting, an actor has each dot just where it would be if the bird were hurt.
+pub proof fn only_a_lapse_shows(bird: Bird, time: Int, dot: Dot) {
+  require 0 <= time <= Int.max_value()
+
+  spec if_hurt = Bird { ..bird, role: :hurt }
+  spec looks_hurt = identical(Pose(bird, time).dot(dot), Pose(if_hurt, time).dot(dot))
+  claim if bird.lapse(time) == 0 { looks_hurt }
+  claim if bird.routine.move(time) == :walk or bird.routine.move(time) == :peck { looks_hurt }
+
+  if bird.lapse(time) == 0 {
+    prove every joint: Joint { bird.bend(joint, time) == if_hurt.bend(joint, time) }
+    prove identical(bends_of(bird, time), bends_of(if_hurt, time))
+    prove identical(pitch(bird, time), pitch(if_hurt, time))
+  }
+}
+
+fn bends_of(bird: Bird, time: Int) -> List<F64> {
+  Joint.all.map(joint => (F64(bird.bend(joint, time)) / F64(degree)).to_radians())
+}
+
+// Puts a body on its legs. This isn't told whether the bird is hurt.
+fn stand(routine: Routine, time: LapTime, tilt: F64, take bends: List<F64>) -> Pose {
+  proved require bends.size == Joint.all.size
+
+  x = gait.body_x(routine, time)
+  yaw = gait.yaw(routine, time)
   legs = [Joint.left_leg, Joint.right_leg].map(leg => {
-    aim_leg((gait.foot_x(bird.routine, leg, time) - x) * yaw.cos(), bends[Int(leg)])
+    aim_leg((gait.foot_x(routine, leg, time) - x) * yaw.cos(), bends[Int(leg)])
   })
 
   // The bird stands on whichever leg reaches lower, so a stiff leg drags and a sound one lifts.
   hip = Point { x, y: -max(legs[0].depth, legs[1].depth) }
-  Pose {
-    hip,
-    yaw,
-    pitch: pitch(bird, time),
-    bends,
-    left_thigh: legs[0].thigh,
-    right_thigh: legs[1].thigh,
-  }
+  Pose { hip, yaw, pitch: tilt, bends, left_thigh: legs[0].thigh, right_thigh: legs[1].thigh }
 }
 
 data Leg { thigh: F64, depth: F64 }
@@ -76,12 +100,14 @@ fn pitch(bird: Bird, time: Int) -> F64 {
 pub fn Pose.bend(self, joint: Joint) -> F64 { @bends[Int(joint)] }
 
 pub fn Pose.dot(self, dot: Dot) -> Point {
+  claim never panics
+
   match dot {
     :hip => @hip
     :tail => @on_body(-64.0, 14.0)
-    :shoulder => @on_body(12.0, 26.0)
-    :breast => @on_body(25.0, 14.0)
-    :head => @tip(:neck, @bend(:neck))
+    :shoulder => @shoulder()
+    :breast => @breast()
+    :head => @head()
     :beak => @on_head(beak_length, -3.0)
     :left_wingtip => @tip(:left_wing, @bend(:left_wing))
     :right_wingtip => @tip(:right_wing, @bend(:right_wing))
@@ -96,11 +122,11 @@ pub fn Pose.dot(self, dot: Dot) -> Point {
 pub fn Pose.tip(self, joint: Joint, bend: F64) -> Point {
   match joint.limb {
     :leg => @hock(joint) + @project(0.0, -leg_bone, 3.0 * side(joint), -@thigh(joint) - bend)
-    :neck => @dot(:breast) + @project(neck_length, 0.0, 0.0, @pitch + neck_droop - bend)
+    :neck => @breast() + @project(neck_length, 0.0, 0.0, @pitch + neck_droop - bend)
     :wing => {
       // The nearer wing is drawn longer, so that one wingtip never hides the other.
       length = wing_length + 5.0 * @nearness(joint)
-      @dot(:shoulder) + @project(-length, 0.0, 30.0 * side(joint), @pitch - wing_droop + bend)
+      @shoulder() + @project(-length, 0.0, 30.0 * side(joint), @pitch - wing_droop + bend)
     }
   }
 }
@@ -115,8 +141,14 @@ pub fn Pose.on_body(self, forward: F64, up: F64, right: F64 = 0.0) -> Point {
 
 // A place that moves with the head, measured from its middle.
 pub fn Pose.on_head(self, forward: F64, up: F64, right: F64 = 0.0) -> Point {
-  @dot(:head) + @project(forward, up, right, @pitch * 1.1)
+  @head() + @project(forward, up, right, @pitch * 1.1)
 }
+
+fn Pose.shoulder(self) -> Point { @on_body(12.0, 26.0) }
+
+fn Pose.breast(self) -> Point { @on_body(25.0, 14.0) }
+
+fn Pose.head(self) -> Point { @tip(:neck, @bend(:neck)) }
 
 fn Pose.hock(self, leg: Joint) -> Point {
   @hip + @project(0.0, -leg_bone, 7.0 * side(leg), -@thigh(leg))

@@ -1,4 +1,4 @@
-import ../rules/bird { Role }
+import ../rules/bird { Role, Skill }
 import ../rules/routine { Crossing, Routine }
 import ../rules/samples { sample_bird }
 
@@ -70,4 +70,27 @@ test "a planted foot doesn't slide" {
   for time in 1600..1800 {
     expect Pose(bird, time).dot(:right_foot).x.is_near(planted, 0.001)
   }
+}
+
+test "an actor's dots differ from a hurt bird's only in the beats where it slips" {
+  (skill, beats) = each(
+    (Skill.novice, Set.of([1, 4, 7, 9])),
+    (Skill.practiced, Set.of([1, 7])),
+    (Skill.master, Set.of([1])),
+  )
+  joint = each(Joint.right_leg, Joint.right_wing, Joint.neck)
+  (actor, hurt) = (sample_bird(:actor(skill), joint), sample_bird(:hurt, joint))
+  var differing = Set<Int>()
+  for time in 0..12_000 by 25 {
+    (acted, honest) = (Pose(actor, time), Pose(hurt, time))
+    if Dot.all.any(dot => acted.dot(dot) != honest.dot(dot)) { differing.add(time / 1200) }
+  }
+
+  expect differing == beats
+}
+
+test "every lap looks like the first, even before the round and at the end of the clock" {
+  bird = sample_bird(:actor(:master), :left_leg)
+  time = each(-1500, 12_000 + 9300, Int.min_value(), Int.max_value())
+  expect Pose(bird, time) == Pose(bird, time.floor_mod(12_000))
 }

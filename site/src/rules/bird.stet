@@ -41,6 +41,8 @@ pub fn Bird.bend(self, joint: Joint, time: Int) -> Int {
 
 // How completely the bird has forgotten to favor its joint.
 pub fn Bird.lapse(self, time: Int) -> Share {
+  claim if result > 0 { @role != :hurt and @routine.move(time) is :turn | :dash }
+
   :actor(skill) = @role else return 0
   move = @routine.move(time)
   forgets = match skill {
@@ -92,6 +94,16 @@ pub proof fn every_actor_slips(bird: Bird, time: Int) {
 pub proof fn hurt_bird_never_slips(bird: Bird, time: Int) {
   require 0 <= time <= Int.max_value()
   claim if bird.role == :hurt { not bird.slips_in_view(time) }
+}
+
+// This says the same in plain figures, so that a change to a constant or a table can't weaken it.
+// In the first 12 seconds an actor reaches 60 degrees, and a hurt bird never passes 20.
+pub proof fn one_lap_tells_them_apart(bird: Bird, time: Int) {
+  require Int.min_value() <= time <= Int.max_value()
+  claim if bird.is_hurt() { bird.bend(bird.favored, time) <= 20 * degree }
+  claim if not bird.is_hurt() {
+    bird.telltale() < 12_000 and bird.bend(bird.favored, bird.telltale()) >= 60 * degree
+  }
 }
 
 // While it walks or pecks, an actor bends each joint just as it would if it were hurt.

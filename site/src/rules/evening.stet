@@ -24,6 +24,8 @@ pub fn Rescue.is_right(self) -> Bool { @picked == @hurt }
 
 pub fn Rescue.stars(self) -> Stars {
   claim (result > 0) == (@picked == @hurt)
+  claim (result == 3) == (@picked == @hurt and @watched < 24_000)
+  claim (result == 1) == (@picked == @hurt and @watched >= 48_000)
 
   if @is_right() { stars_on_offer(@watched) } else { 0 }
 }
@@ -37,6 +39,8 @@ pub type Evening {
   // No round is skipped, and none is scored twice.
   claim @index <= @rescues.size <= @index + 1
   claim @round.dot_count == level(@index).dots
+  // The log and a friend's link deal each round again, and get the birds that were watched.
+  claim @round == Round.deal(@beach, @index)
 
 pub fn Evening.new(beach: Int) -> Evening {
   Evening { beach, index: 0, round: Round.deal(beach, 0), rescues: [] }
@@ -57,6 +61,13 @@ pub fn Evening.rescue(edit self, picked: Int, watched: Int) -> Bool {
     (@rescues[@index].stars() > 0) == (@round.birds[picked].role == :hurt)
   }
 
+  // The rescue is recorded as it was made, and nothing else changes.
+  claim if result {
+    @rescues == old @rescues + [Rescue { picked, hurt: @round.hurt, watched }]
+  }
+
+  claim @beach == old @beach and @index == old @index and @round == old @round
+
   if @verdict() is not none or not (0 <= picked < @round.birds.size) { return false }
   @rescues.push(Rescue { picked, hurt: @round.hurt, watched })
   true
@@ -64,7 +75,8 @@ pub fn Evening.rescue(edit self, picked: Int, watched: Int) -> Bool {
 
 // Returns false if this round still needs its rescue, or was the last.
 pub fn Evening.next_round(edit self) -> Bool {
-  claim @rescues == old @rescues
+  claim result == (old @index < @rescues.size < round_count)
+  claim @rescues == old @rescues and @beach == old @beach
   claim if result { @index == old @index + 1 } else { identical(self, old self) }
 
   if @verdict() is none or @index == round_count - 1 { return false }

@@ -21,3 +21,43 @@ test "a round that's about one limb has no bird that favors another" (beach: u32
 test "a mixed round can have any joint" {
   expect Set.of(List.filled_by(60, beach => Round.deal(beach, 3).birds[0].favored)).size == 5
 }
+
+// Each of these is something that a player could notice without waiting for a slip.
+fn traits(bird: Bird) -> List<Text> {
+  (out, back) = (bird.routine.out, bird.routine.back)
+  [
+    "favors its {bird.favored.label}",
+    "starts in beat {bird.routine.beat(0)}",
+    "starts in quarter {bird.routine.phase(0) / 300} of a beat",
+    "dashes out at {out.dash_at} and pecks at {out.peck_at}",
+    "dashes back at {back.dash_at} and pecks at {back.peck_at}",
+  ]
+}
+
+test "the deal gives a hurt bird the same joints and routines as an actor" {
+  index = each(0..8)
+  var hurt = List<Text>(), actors = List<Text>()
+  for beach in 0..1000 {
+    round = Round.deal(beach, index)
+    hurt.append(traits(round.birds[round.hurt]))
+    actors.append(traits(round.birds[(round.hurt + 1) % round.birds.size]))
+  }
+
+  // Chance makes two counts differ by about the square root of their sum.
+  for habit in Set.of(hurt + actors) {
+    (of_hurt, of_actors) = (hurt.count(seen => seen == habit), actors.count(seen => seen == habit))
+    expect F64(of_hurt - of_actors).abs() < 4.0 * F64(of_hurt + of_actors).sqrt()
+  }
+}
+
+test "each round has the flock, the dots and the actors that its briefing is written for" (
+  beach: Int,
+) {
+  rounds = List.filled_by(8, index => Round.deal(beach, index))
+  expect rounds.map(round => Int(round.birds.size)) == [2, 3, 3, 4, 4, 5, 5, 6]
+  expect rounds.map(round => Int(round.dot_count)) == [12, 11, 10, 9, 7, 6, 5, 3]
+  for index, round in rounds {
+    role: Role = :actor(if index < 3 { :novice } else if index < 5 { :practiced } else { :master })
+    expect round.birds.count(bird => bird.role == role) == round.birds.size - 1
+  }
+}

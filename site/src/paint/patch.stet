@@ -3,17 +3,30 @@ import browser
 import ../figure/point { Point }
 import ../figure/pose { Pose, patch_above, patch_below, patch_width }
 import ../rules/anatomy { Dot }
+import ../rules/round { Round }
 import ./feathers { paint_feathers }
 import ./lights { paint_lights }
 import ./surface { Pen, Surface, glow }
 
 // The whole patch is fitted into the canvas, standing on the middle of its bottom edge.
-pub fn paint_patch(surface: Surface, pose: Pose, dots: [Dot], plumage: F64) {
+pub fn paint_patch(surface: Surface, round: Round, place: Int, time: Int, plumage: F64) {
+  require 0 <= place < round.birds.size
+
+  // A bird without feathers is lit once, at full brightness, with all of its round's dots and no
+  // others.
+  claim if plumage == 0.0 { paint_lights.calls.size == 1 }
+  claim before paint_lights(_, pose, dots, brightness) {
+    dots == round.dots_of(round.birds[place])
+      and identical(pose, Pose(round.birds[place], time))
+      and (plumage != 0.0 or brightness == 1.0)
+  }
+
   pen = surface.pen
   scale = min(surface.width / patch_width, surface.height / (patch_above + patch_below))
   pen.translate(surface.width / 2.0, surface.height - patch_below * scale)
   pen.scale(scale, scale)
-  paint_bird(pen, pose, dots, plumage)
+  bird = round.birds[place]
+  paint_bird(pen, Pose(bird, time), round.dots_of(bird), plumage)
   paint_sheen(pen, 0.0, patch_width / 2.0, "150 140 200", 0.3)
 }
 

@@ -1,7 +1,6 @@
 // The round itself: each bird on its patch, with the warden's buttons.
 import icons { Icon }
 import ../figure/point { smooth }
-import ../figure/pose { Pose }
 import ../game
 import ../paint/patch { paint_patch }
 import ../rules/bird { Bird }
@@ -33,13 +32,12 @@ pub view Flock() {
 
 view Suspect(place: Int, bird: Bird) {
   live name = names[place]
-  live dots = game.evening.round.dots_of(bird)
   live is_marked = game.marked.has(place)
   live is_open = game.evening.verdict() is none
 
   <li class.open={@is_open} class.marked={@is_open and @is_marked}>
     <div class="picture" role="presentation" on.click={game.rescue(place)}>
-      <Animation on.frame={paint_patch(value, Pose(bird, game.time), @dots, @plumage)}/>
+      <Animation on.frame={paint_patch(value, game.evening.round, place, game.time, @plumage)}/>
     </div>
     <div class="tag">
       <h2>{@name}</h2>

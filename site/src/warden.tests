@@ -1,13 +1,13 @@
 // Steps and measurements that the page tests share.
-import test_tabs { BrowserTab, TestColor, becomes_true, css, open_blank_tab, wait }
+import test_tabs { BoundingBox, BrowserTab, TestColor, becomes_true, css, open_blank_tab, wait }
 import ./figure/point { Point }
 
 // These are the hurt birds of beach 7, round by round.
 pub const hurt_birds: List<Text> = ["Bay", "Cove", "Cove", "Dune", "Dune", "Cove", "Cove", "Dune"]
 
-pub fn open_first_round() -> BrowserTab {
+pub fn open_first_round(beach: Int = 7) -> BrowserTab {
   tab = open_blank_tab()
-  tab.visit("/?beach=7")
+  tab.visit("/?beach={beach}")
   tab.set_frame_rate(5)
   tab.click("Begin the watch")
   wait(1s)
@@ -36,13 +36,17 @@ pub fn open_last_round() -> BrowserTab {
 
 pub fn patch(place: Int) -> Text { css(".flock li:nth-child({place + 1}) canvas") }
 
-// The colors at places in a patch, which is 530 by 162 with the sand 14 above its bottom edge.
+// A patch is 530 by 162, with the sand 14 above its bottom edge.
+pub fn scale_of(box: BoundingBox) -> F64 { min(box.width / 530.0, box.height / 162.0) }
+
+// This is measured from the canvas's top left corner.
+pub fn pixel_in_patch(box: BoundingBox, place: Point) -> Point {
+  Point { x: box.width / 2.0, y: box.height } + (place - Point { y: 14.0 }) * scale_of(box)
+}
+
 pub fn colors_in_patch(tab: BrowserTab, canvas: Str, places: [Point]) -> List<TestColor> {
   box = tab.bounding_box(canvas)
-  scale = min(box.width / 530.0, box.height / 162.0)
-  places.map(place => {
-    tab.color_at(canvas, box.width / 2.0 + place.x * scale, box.height + (place.y - 14.0) * scale)
-  })
+  places.map(place => pixel_in_patch(box, place)).map(at => tab.color_at(canvas, at.x, at.y))
 }
 
 pub fn is_light(color: TestColor) -> Bool { color == TestColor { r: 255, g: 248, b: 226, a: 255 } }

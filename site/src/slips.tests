@@ -1,0 +1,80 @@
+// These watch whole evenings, and read each actor's dots from its canvas as it slips.
+import test_tabs { BrowserTab, css, wait }
+import ./figure/pose { Pose }
+import ./rules/anatomy { Dot, Joint }
+import ./rules/bird { Bird }
+import ./rules/round { Round }
+import ./warden { colors_in_patch, go_to_next_round, is_light, open_first_round, patch }
+
+const beaches = [7, 107]
+
+test "between them, the beaches have an actor for each joint that each round can deal" {
+  index = each(0..8)
+  var joints = Set<Joint>()
+  for beach in beaches {
+    for bird in Round.deal(beach, index).birds {
+      if not bird.is_hurt() { joints.add(bird.favored) }
+    }
+  }
+
+  expect joints.size == [1, 2, 2, 5, 2, 2, 5, 5][index]
+}
+
+// The frame that's nearest to the bird's next telltale stride, at ten frames a second.
+fn next_stride(bird: Bird, now: Int) -> Int {
+  now + ((bird.telltale() + 50) / 100 * 100 - now).floor_mod(12_000)
+}
+
+fn check_dots(tab: BrowserTab, round: Round, place: Int, time: Int) {
+  bird = round.birds[place]
+  (pose, hinge, chosen) = (Pose(bird, time), bird.favored.hinge(), round.dots_of(bird))
+  expect (bird.bend(bird.favored, time) > 25_000) == (place != round.hurt)
+
+  // A dot that's out can pass behind one that's lit, and there's no reading it then.
+  readable = Dot.all.filter(dot => {
+    chosen.has(dot) or chosen.all(other => (pose.dot(other) - pose.dot(dot)).length() > 5.0)
+  })
+
+  colors = colors_in_patch(tab, patch(place), readable.map(dot => pose.dot(dot)))
+  var lit = Set<Dot>()
+  for at, dot in readable {
+    if is_light(colors[at]) { lit.add(dot) }
+  }
+
+  expect lit.has(hinge.anchor) and lit.has(hinge.pivot) and lit.has(hinge.tip)
+  expect tab.texts(css(".progress > *"))[1] == "{lit.size} dots"
+  expect lit == Set.of(chosen)
+}
+
+// Frames are slow to run, so only the last few are at ten a second.
+fn watch_for(tab: BrowserTab, time: Int) {
+  early = max(0, time - 200) / 200 * 200
+  tab.set_frame_rate(5)
+  wait(Duration.from_ms(early))
+  tab.set_frame_rate(10)
+  wait(Duration.from_ms(time - early))
+}
+
+test "at each telltale stride, the hinge is lit among as many dots as the page says"
+    with test_tabs {
+  set_time_limit(300s)
+  beach = each(beaches)
+  tab = open_first_round(beach: beach)
+  var time = 1000
+  for index in 0..8 {
+    round = Round.deal(beach, index)
+    strides =
+      List.filled_by(round.birds.size, place => (next_stride(round.birds[place], time), place))
+    for (due, place) in strides.sorted() {
+      watch_for(tab, due - time)
+      time = due
+      check_dots(tab, round, place, time)
+    }
+
+    if index == 7 { break }
+    tab.set_frame_rate(5)
+    tab.click("Rescue Ash")
+    go_to_next_round(tab)
+    time = 0
+  }
+}

@@ -1,0 +1,86 @@
+// A canvas can hold the right dots while a style fades, hides or covers it. So these look at
+// screenshots of the whole window, which are what the warden sees.
+//
+// A plain `stet test` may not start the program that reads them, so `browser_only` leaves these out
+// of it, and test/visibility.sh runs them.
+import test_tabs { BrowserTab, browser_only, wait }
+import ./figure/point { Point }
+import ./figure/pose { Pose }
+import ./rules/round { Round }
+import ./warden { go_to_next_round, open_first_round, patch, pixel_in_patch, scale_of }
+import ./words { names }
+
+port Screenshots {
+  open(name: Str)
+
+  // The green in each pixel of a part of the open screenshot, row by row.
+  brightness(left: Int, top: Int, width: Int, height: Int) -> List<u8>
+}
+
+with test_tabs
+with Screenshots = process("../host/screenshots.mjs")
+
+// A marked bird is dimmed, and still has to stand out from the sand.
+const plain_dot = 230
+const marked_dot = 110
+const brightest_sand = 85
+
+const halo_radius = 14.0
+
+// Each round is watched in a different window.
+const windows = [
+  (390, 740), (1920, 1080), (844, 390), (820, 1180), (1280, 640), (844, 390), (360, 620),
+  (1280, 800),
+]
+
+fn check_patch(tab: BrowserTab, round: Round, place: Int, time: Int, least: Int) {
+  box = tab.bounding_box(patch(place))
+  (left, top) = (box.x.ceil().to_int_clamped(), box.y.ceil().to_int_clamped())
+  (width, height) = (box.width.to_int_clamped() - 1, box.height.to_int_clamped() - 1)
+  levels = Screenshots.brightness(left, top, width, height)
+
+  bird = round.birds[place]
+  corner = Point { x: box.x - F64(left), y: box.y - F64(top) }
+  dots = round.dots_of(bird).map(dot => corner + pixel_in_patch(box, Pose(bird, time).dot(dot)))
+  for dot in dots {
+    expect levels[dot.y.to_int_clamped() * width + dot.x.to_int_clamped()] >= least
+  }
+
+  for at, level in levels {
+    if level <= brightest_sand { continue }
+    pixel = Point { x: F64(at % width), y: F64(at / width) }
+    expect dots.any(dot => (dot - pixel).length() < halo_radius * scale_of(box))
+  }
+}
+
+// If this fails, tmp/screenshots/window.png shows what it saw.
+fn check_window(tab: BrowserTab, round: Round, time: Int, least: Int) {
+  tab.screenshot("window")
+  Screenshots.open("window")
+  for place in 0..round.birds.size { check_patch(tab, round, place, time, least) }
+}
+
+test "each bird's dots show, and nothing else on its patch does, even once it's marked" {
+  browser_only()
+  set_time_limit(300s)
+  tab = open_first_round()
+  for index, (width, height) in windows {
+    round = Round.deal(7, index)
+    tab.resize(width, height)
+    wait(1s)
+    check_window(tab, round, 2000, plain_dot)
+    for bird in names[..round.birds.size] { tab.click("Mark {bird} as acting") }
+    wait(1s)
+    check_window(tab, round, 3000, marked_dot)
+
+    for bird in names[..round.birds.size] { tab.click("Mark {bird} as acting") }
+    tab.click("Pause")
+    tab.hover(patch(0))
+    wait(1s)
+    check_window(tab, round, 3000, plain_dot)
+    if index == 7 { break }
+    tab.click("Rescue Ash")
+    go_to_next_round(tab)
+    wait(1s)
+  }
+}

@@ -51,6 +51,8 @@ main {
 .headline h1 {
   font: 500 clamp(1.5rem, min(6vw, 5.5dvh), 3.2rem) / 1.15 var(--font-heading);
   letter-spacing: 0;
+  width: fit-content;
+  margin-inline: auto;
 }
 
 .headline p { margin-top: 0.3rem; color: var(--ink); font-size: clamp(0.875rem, min(2.4vw, 2.2dvh), 1.15rem); line-height: 1.35 }
@@ -63,6 +65,12 @@ main {
   .headline { padding-bottom: 2rem }
 }
 
-@media (max-height: 32rem) and (min-width: 46rem) {
+@media (max-height: 37rem) {
+  .headline { padding-bottom: 1.25rem }
+}
+
+/* The title moves up into the top bar, and steps aside if the score would reach it. */
+@media (max-height: 32rem) and (min-width: 40rem) {
   .headline { margin-top: -2.2rem; pointer-events: none }
+  .sky:has(header p) h1 { translate: max(0rem, 24rem - 50vw) }
 }

@@ -1,35 +1,98 @@
-import test_tabs { css, wait }
-import ./warden { go_to_next_round, open_first_round, wait_for_replay }
+// figure/arrangement.stet proves that the patches fit the sand. These check that the styles follow
+// it, and leave it enough sand.
+import test_tabs { BoundingBox, BrowserTab, css, wait }
+import ./warden { go_to_next_round, hurt_birds, open_first_round, open_last_round, wait_for_replay }
 
 with test_tabs
 
-const windows = [(1920, 1080), (1280, 640), (820, 1180), (390, 740), (360, 620), (844, 390)]
+// Any window that's at least as large as one of these has room for the whole flock.
+const smallest_windows = [(320, 568), (440, 500), (640, 320)]
+
+const other_windows = [
+  (1920, 1080), (1280, 640), (820, 1180), (390, 740), (360, 620), (844, 390),
+  (520, 640), (667, 320), (600, 700),
+]
+
+const words_and_buttons = ".tag > *, header > *, .headline > *, footer > *"
+
+// Checks that nothing is cut off or printed over something else, and returns the patches.
+fn check_layout(tab: BrowserTab, width: Int, height: Int) -> List<BoundingBox> {
+  tab.resize(width, height)
+  expect not tab.overflows_horizontally(css("html, button"))
+  patches = tab.bounding_boxes(css(".flock canvas"))
+  boxes = patches + tab.bounding_boxes(css(words_and_buttons))
+  for box in boxes {
+    is_inside = box.x >= 0.0
+      and box.x + box.width <= F64(width)
+      and box.y >= 0.0
+      and box.y + box.height <= F64(height)
+    if not is_inside {
+      panic("at {width} by {height}, the box at {box.x}, {box.y} is cut off")
+    }
+
+    if boxes.count(other => other.overlaps(box)) != 1 {
+      panic("at {width} by {height}, the box at {box.x}, {box.y} overlaps another")
+    }
+  }
+
+  patches
+}
+
+fn check_ample_layout(tab: BrowserTab, width: Int, height: Int, birds: Int) {
+  patches = check_layout(tab, width, height)
+  expect patches.size == birds
+  expect (width, height, patches.filter(patch => patch.width < 220.0 or patch.height < 64.0))
+    == (width, height, [])
+}
 
 test "in every round, each patch is wholly in the window and clear of the others" {
-  set_time_limit(180s)
-  tab = open_first_round()
+  set_time_limit(300s)
+  tab = open_first_round(has_touch_screen: each(false, true))
   for index, birds in [2, 3, 3, 4, 4, 5, 5, 6] {
     if index > 0 { go_to_next_round(tab) }
     tab.click("Pause")
-    for (width, height) in windows {
-      tab.resize(width, height)
-      expect not tab.overflows_horizontally(css("html"))
-      patches = tab.bounding_boxes(css(".flock canvas"))
-      tags = tab.bounding_boxes(css(".tag > *"))
-      expect patches.size == birds
-      for patch in patches {
-        expect patch.width >= 220.0 and patch.height >= 64.0
-        expect patch.x >= 0.0 and patch.x + patch.width <= F64(width)
-        expect patch.y >= 0.0 and patch.y + patch.height <= F64(height)
-        expect patches.count(other => other.overlaps(patch)) == 1
-        expect not tags.any(tag => tag.overlaps(patch))
-      }
+    for (width, height) in smallest_windows[..] + other_windows {
+      check_ample_layout(tab, width, height, birds)
     }
 
-    tab.click("Rescue Ash")
+    // The right birds make the score as wide as it gets.
+    tab.click("Rescue {hurt_birds[index]}")
   }
 
   wait_for_replay(tab)
   tab.resize(360, 620)
   expect not tab.overflows_horizontally(css("html"))
 }
+
+// These lie on both sides of the sizes where the styles or the arrangement change.
+const widths = [320, 375, 439, 440, 499, 500, 560, 639, 640, 659, 660, 749, 750, 1024, 2560]
+const heights = [320, 345, 420, 500, 512, 513, 568, 592, 593, 704, 705, 900, 1440]
+
+test "the largest flock fits at all the sizes between, even with a touch screen's larger buttons" {
+  set_time_limit(300s)
+  tab = open_last_round(has_touch_screen: true)
+  for width in widths {
+    for height in heights {
+      if smallest_windows.any(least => width >= least.0 and height >= least.1) {
+        check_ample_layout(tab, width, height, 6)
+      }
+    }
+  }
+}
+
+test "in a smaller window the birds shrink a little, and then the page scrolls" {
+  set_time_limit(120s)
+  tab = open_last_round(has_touch_screen: true)
+  for (width, height) in [(320, 480), (480, 440), (600, 360)] {
+    expect check_layout(tab, width, height).count(is_playable) == 6
+  }
+
+  for (width, height) in [(568, 320), (480, 400), (320, 320), (280, 400), (240, 320), (900, 200)] {
+    tab.resize(width, height)
+    expect tab.bounding_boxes(css(".flock canvas")).count(is_playable) == 6
+  }
+
+  expect tab.browser_messages() == []
+}
+
+fn is_playable(patch: BoundingBox) -> Bool { patch.width >= 160.0 and patch.height >= 48.0 }

@@ -29,19 +29,20 @@ const halo_radius = 14.0
 
 // Each round is watched in a different window.
 const windows = [
-  (390, 740), (1920, 1080), (844, 390), (820, 1180), (1280, 640), (844, 390), (360, 620),
+  (390, 740), (1920, 1080), (844, 390), (820, 1180), (1280, 640), (667, 320), (360, 620),
   (1280, 800),
 ]
 
 fn check_patch(tab: BrowserTab, round: Round, place: Int, time: Int, least: Int) {
   box = tab.bounding_box(patch(place))
-  (left, top) = (box.x.ceil().to_int_clamped(), box.y.ceil().to_int_clamped())
+
+  // The browser puts a canvas on the nearest whole pixel.
+  (left, top) = (box.x.round().to_int_clamped(), box.y.round().to_int_clamped())
   (width, height) = (box.width.to_int_clamped() - 1, box.height.to_int_clamped() - 1)
   levels = Screenshots.brightness(left, top, width, height)
 
   bird = round.birds[place]
-  corner = Point { x: box.x - F64(left), y: box.y - F64(top) }
-  dots = round.dots_of(bird).map(dot => corner + pixel_in_patch(box, Pose(bird, time).dot(dot)))
+  dots = round.dots_of(bird).map(dot => pixel_in_patch(box, Pose(bird, time).dot(dot)))
   for dot in dots {
     expect levels[dot.y.to_int_clamped() * width + dot.x.to_int_clamped()] >= least
   }

@@ -5,8 +5,9 @@ import ./figure/point { Point }
 // These are the hurt birds of beach 7, round by round.
 pub const hurt_birds: List<Text> = ["Bay", "Cove", "Cove", "Dune", "Dune", "Cove", "Cove", "Dune"]
 
-pub fn open_first_round(beach: Int = 7) -> BrowserTab {
+pub fn open_first_round(beach: Int = 7, has_touch_screen: Bool = false) -> BrowserTab {
   tab = open_blank_tab()
+  if has_touch_screen { tab.add_touch_screen() }
   tab.visit("/?beach={beach}")
   tab.set_frame_rate(5)
   tab.click("Begin the watch")
@@ -23,8 +24,8 @@ pub fn go_to_next_round(tab: BrowserTab) {
   tab.click("Next round")
 }
 
-pub fn open_last_round() -> BrowserTab {
-  tab = open_first_round()
+pub fn open_last_round(has_touch_screen: Bool = false) -> BrowserTab {
+  tab = open_first_round(has_touch_screen: has_touch_screen)
   for _ in 0..7 {
     wait(1s)
     tab.click("Rescue Ash")

@@ -50,13 +50,23 @@ fn Arrangement.is_ample(self, birds: FlockSize, sand: Area) -> Bool {
   patch.width >= 220 and patch.height >= 64
 }
 
+fn Arrangement.is_playable(self, birds: FlockSize, sand: Area) -> Bool {
+  patch = @patch(birds, sand)
+  patch.width >= 160 and patch.height >= 48 and @fits_tag(birds, sand)
+}
+
 fn Arrangement.bird_scale(self, birds: FlockSize, sand: Area) -> F64 {
   patch = @patch(birds, sand)
   min(F64(patch.width) / patch_width, F64(patch.height) / (patch_above + patch_below))
 }
 
 // The sand is never shorter than this, even if the page then has to scroll.
-pub fn least_height(birds: FlockSize) -> Int { 64 * birds.ceil_div(2) }
+pub table least_height(birds: FlockSize, width: Size) -> Int {
+  _ | 0..=259   => 88 * birds
+  _ | 260..=319 => 60 * birds
+  _ | 320..=519 => 88 * birds.ceil_div(2)
+  _ | _         => 60 * birds.ceil_div(2)
+}
 
 fn usual(birds: FlockSize, sand: Area) -> Arrangement {
   is_upright = 5 * sand.height >= 4 * sand.width
@@ -71,19 +81,23 @@ pub fn arrange(birds: FlockSize, sand: Area) -> Arrangement {
   claim never panics
 
   // Sand that's as large as any of these gives every bird a patch of at least 220 by 64.
-  claim if (sand.width >= 320 and sand.height >= 64 * birds)
+  claim if (sand.width >= 320 and sand.height >= 384)
       or (sand.width >= 440 and sand.height >= 312)
-      or (sand.width >= 640 and sand.height >= least_height(birds)) {
+      or (sand.width >= 640 and sand.height >= 192) {
     result.patch(birds, sand).width >= 220 and result.patch(birds, sand).height >= 64
   }
 
-  // Even where the birds have to be smaller, each tag has the room that it needs.
-  claim if sand.width >= 320 and sand.height >= least_height(birds) { result.fits_tag(birds, sand) }
+  // Where the birds have to be smaller they never become specks, and each tag still has its room.
+  claim if sand.width >= 160 and sand.height >= least_height(birds, sand.width) {
+    result.patch(birds, sand).width >= 160
+      and result.patch(birds, sand).height >= 48
+      and result.fits_tag(birds, sand)
+  }
 
   first_choice = usual(birds, sand)
   if first_choice.is_ample(birds, sand) { return first_choice }
   ample = Arrangement.all.filter(choice => choice.is_ample(birds, sand))
-  tidy = Arrangement.all.filter(choice => choice.fits_tag(birds, sand))
-  choices = if ample.is_empty() { tidy } else { ample }
+  playable = Arrangement.all.filter(choice => choice.is_playable(birds, sand))
+  choices = if ample.is_empty() { playable } else { ample }
   choices.max_by(choice => choice.bird_scale(birds, sand)) else first_choice
 }

@@ -1,14 +1,10 @@
-/* The patches share out the sand, so that every bird is in view without scrolling. */
-.flock { position: relative; flex: 1; min-height: calc(var(--rows) * 3.6rem) }
-.flock-of-2 { --birds: 2; --columns: 2; --rows: 1 }
-.flock-of-3 { --birds: 3; --columns: 2; --rows: 2 }
-.flock-of-4 { --birds: 4; --columns: 2; --rows: 2 }
-.flock-of-5 { --birds: 5; --columns: 3; --rows: 2 }
-.flock-of-6 { --birds: 6; --columns: 3; --rows: 2 }
+/* The patches share out the sand, so that every bird is in view without scrolling. The cells
+   come from figure/arrangement.stet, which relies on the sizes of a tag here. */
+.flock { position: relative; flex: 1 }
 
 ul {
   position: absolute;
-  inset: 0 0.5rem;
+  inset: 0;
   display: flex;
   flex-wrap: wrap;
   place-content: space-evenly center;
@@ -21,8 +17,8 @@ li {
   display: flex;
   flex-direction: column;
   margin: 0;
-  width: calc(99.9% / var(--columns));
-  height: min(100% / var(--rows), 31vw / var(--columns) + 2.5rem);
+  width: var(--cell-width);
+  height: min(var(--cell-height), 0.31 * var(--cell-width) + 2.5rem);
 }
 
 .picture { position: relative; flex: 1; transition: opacity 0.3s }
@@ -47,12 +43,18 @@ footer { display: flex; align-items: center; justify-content: center; gap: 1rem;
 .stakes > span { min-width: 7.5em; font-variant-numeric: tabular-nums }
 .pause { min-width: 6.5rem }
 
-/* An upright screen has one bird to a row. In a large flock, the buttons go beside it. */
-@media (max-aspect-ratio: 4 / 5) {
-  div.flock { --columns: 1; --rows: var(--birds) }
-  .large li { flex-direction: row }
-  .large .tag { flex-wrap: wrap; align-content: end; gap: 0.2rem; width: 7.25rem; height: auto }
-  .large button { min-width: 2.5rem; padding-inline: 0.5rem }
-  .large button span { display: none }
-  .large h2 { width: 100%; margin: 0; font-size: 1.1rem; text-align: center }
+.compact .tag { gap: 0 }
+.compact button { min-width: 2.25rem; padding-inline: 0.3rem }
+.compact button span { display: none }
+.compact h2 { font-size: 1.1rem }
+
+.beside li { flex-direction: row }
+.beside .tag { display: grid; grid-template-columns: auto auto; place-content: end center; row-gap: 0.2rem; width: 6.25rem; height: auto }
+.beside h2, .beside .truth { grid-column: span 2; margin: 0; text-align: center }
+
+/* A tag between two patches could be taken for either bird's, so these go on the outside. */
+.paired li:nth-child(odd) { flex-direction: row-reverse }
+
+@media (max-height: 37rem) {
+  footer { height: 2.5rem }
 }

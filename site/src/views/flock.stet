@@ -1,5 +1,7 @@
 // The round itself: each bird on its patch, with the warden's buttons.
+import browser
 import icons { Icon }
+import ../figure/arrangement { Area, arrange, least_height }
 import ../figure/point { smooth }
 import ../game
 import ../paint/patch { paint_patch }
@@ -11,6 +13,9 @@ import ./stars { Stars }
 
 const feathering_time = 1000.0
 
+// In a narrower cell than this, the "Acting" button is only its icon.
+const full_tag_width = 250
+
 // The feathers come back once the rescue has been made.
 live plumage = match game.evening.verdict() {
   some(rescue) => smooth(F64(game.time - rescue.watched) / feathering_time)
@@ -19,8 +24,25 @@ live plumage = match game.evening.verdict() {
 
 pub view Flock() {
   live size = game.evening.round.birds.size
+  var sand = Area { width: 0, height: 0 }
+  live arrangement = arrange(@size, @sand)
+  live cell = @arrangement.cell(@size, @sand)
 
-  <div class="flock flock-of-{@size}" class.large={@size > 3}>
+  fn follow_size(element: HTMLElement) {
+    @sand = measure(element)
+    ResizeObserver(_ => @sand = measure(element)).observe(element)
+  }
+
+  <div
+    class="flock"
+    class.beside={@arrangement.is_tag_beside}
+    class.paired={@arrangement == :two_wide_columns}
+    class.compact={@arrangement.is_tag_beside or @cell.width < full_tag_width}
+    style.--cell-width="{in_rems(@cell.width)}rem"
+    style.--cell-height="{in_rems(@cell.height)}rem"
+    style.min-height="{in_rems(least_height(@size, @sand.width))}rem"
+    on.mount={follow_size(element)}
+  >
     <ul aria-label="The birds">
       for place, bird in game.evening.round.birds key place { <Suspect place={place} bird={bird}/> }
     </ul>
@@ -28,6 +50,18 @@ pub view Flock() {
   <footer>
     if game.evening.verdict() is none { <Stakes/> }
   </footer>
+}
+
+fn in_rems(length: Int) -> F64 { F64(length) / 16.0 }
+
+fn measure(element: HTMLElement) -> Area {
+  font_size = window.get_computed_style(document.document_element).get_property_value("font-size")
+  rem = font_size.replace("px", "").to_float() else panic("a computed size is in pixels")
+  box = element.get_bounding_client_rect()
+  Area {
+    width: (box.width * 16.0 / rem).floor().to_int_clamped(),
+    height: (box.height * 16.0 / rem).floor().to_int_clamped(),
+  }
 }
 
 view Suspect(place: Int, bird: Bird) {

@@ -78,3 +78,16 @@ test "at each telltale stride, the hinge is lit among as many dots as the page s
     time = 0
   }
 }
+
+test "a slip comes round again on a marked bird, on a phone's dense screen, with reduced motion"
+    with test_tabs {
+  set_time_limit(120s)
+  tab = open_first_round()
+  tab.resize(390, 740, pixel_ratio: 3.0)
+  tab.set_reduced_motion(true)
+  tab.click("Mark Ash as acting")
+  round = Round.deal(7, 0)
+  due = next_stride(round.birds[0], 24_000)
+  watch_for(tab, due - 1000)
+  check_dots(tab, round, 0, due)
+}

@@ -1,5 +1,5 @@
 import ../rules/bird { Role, Skill }
-import ../rules/routine { Crossing, Routine }
+import ../rules/routine { Crossing, Routine, Strain }
 import ../rules/samples { sample_bird }
 
 // Measures a hinge from its three dots alone, as a player with a protractor would.
@@ -93,4 +93,18 @@ test "every lap looks like the first, even before the round and at the end of th
   bird = sample_bird(:actor(:master), :left_leg)
   time = each(-1500, 12_000 + 9300, Int.min_value(), Int.max_value())
   expect Pose(bird, time) == Pose(bird, time.floor_mod(12_000))
+}
+
+// A dot's core is 7.4 across. Two may touch as the legs cross, but neither covers the other's
+// middle.
+test "a slip moves the joint's tip by more than a dot's width, and no dot hides its hinge" {
+  joint = each(Joint.all)
+  actor = sample_bird(:actor(each(Skill.all)), joint, strain: each(Strain.all))
+  hinge = joint.hinge()
+  acted = Pose(actor, actor.telltale())
+  honest = Pose(Bird { ..actor, role: :hurt }, actor.telltale())
+  expect (acted.dot(hinge.tip) - honest.dot(hinge.tip)).length() > 7.4
+  for dot in [hinge.anchor, hinge.pivot, hinge.tip] {
+    expect Dot.all.filter(other => (acted.dot(other) - acted.dot(dot)).length() < 3.7) == [dot]
+  }
 }

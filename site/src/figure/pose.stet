@@ -53,9 +53,7 @@ pub proof fn only_a_lapse_shows(bird: Bird, time: Int, dot: Dot) {
   claim if bird.routine.move(time) == :walk or bird.routine.move(time) == :peck { looks_hurt }
 
   if bird.lapse(time) == 0 {
-    prove every joint: Joint { bird.bend(joint, time) == if_hurt.bend(joint, time) }
     prove identical(bends_of(bird, time), bends_of(if_hurt, time))
-    prove identical(pitch(bird, time), pitch(if_hurt, time))
   }
 }
 

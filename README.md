@@ -4,8 +4,9 @@ Some plovers fake an injury to lead predators from the nest. You're a beach ward
 
 It's a web page on 2D canvases, written in Stet. Stet's pages are experimental, and this one has been tried only in Chromium.
 
-    stet run --watch    # serves the page, and needs Node 22.15 or later
-    stet test           # the page tests need Chromium
+    stet run --watch     # serves the page, and needs Node 22.15 or later
+    stet test            # the page tests need Chromium
+    stet test --scripts  # also runs the test that reads screenshots
     stet prove
 
 ## Playing
@@ -20,32 +21,50 @@ It's a web page on 2D canvases, written in Stet. Stet's pages are experimental, 
 
 ## The rules that it keeps
 
-These are proved, of the code in site/src/rules:
+No proof reaches the views, the styles or the browser. So each rule is proved as far as it can be, and tested from there to the screen.
 
-- **Each round has exactly one hurt bird.**
-- **Its hurt joint never goes past its limit,** which is set at 20°. Every bird moves its other joints freely.
-- **Every actor slips in every lap,** including the first. It does so in a turn or a dash, side-on to you, and by at least 40° past the limit. The hurt bird never does.
-- **The three dots that make the favored joint's angle are always among those chosen to be lit.** Each round has fewer dots than the one before.
-- While it walks or pecks, an actor bends its joints exactly as it would if it were hurt.
-- A round is scored once, and earns stars just when the hurt bird was picked. Watching a whole lap first costs none.
+**Each round has exactly one hurt bird, whose joint never goes past its limit.**
 
-Getting those rules onto the screen is only tested. So "in view" rests partly on these tests:
+- Proved: one bird in each flock is hurt, and its joint never passes 20°. Every bird moves its other joints freely.
+- Only tested: when a bird is side-on, the angle between its dots matches that bend to a tenth of a degree. It's foreshortened for the half second of a pivot.
 
-- When a bird is side-on, the angle between its dots matches the rules' bend to a tenth of a degree. It's foreshortened for the half second of a pivot.
-- Even the best actor's slip lasts over a tenth of a second.
-- Every dot stays inside its bird's patch. At six window sizes from 360 by 620 up, every patch is wholly in the window and clear of the others.
-- The canvases show the right dots, feathers, protractor and chart, as read back from sample pixels.
+**Every actor slips in every lap,** including the first.
 
-The slow motion, the clock, the words, the controls, the total of stars and the saved best are only tested too. No test says how hard a slip is for a person to notice, and nobody has playtested the difficulty.
+- Proved: it does so in a turn or a dash, outside a pivot, and reaches at least 60°. The hurt bird never does.
+- Only tested: even the best actor's slip lasts over a tenth of a second, and moves a dot by more than its own width.
+
+**The dots that show the slip are always lit.**
+
+- Proved: each round has fewer dots than the one before, and they include the three that make the favored joint's angle. Asked for a bird without feathers, the painter draws one disc for each of those dots, where the pose puts it, and lights no others. That proof assumes that Stet's page runtime behaves as its model says.
+- Only tested: that no dot is chosen twice, that the page asks for the right bird and time, and that the discs land on the right pixels. Over two evenings, which have an actor for every joint that each round can deal, each bird's dots are read back at its telltale stride, and counted against the figure in the top bar.
+
+**Nothing but a slip tells the birds apart.**
+
+- Proved: an actor forgets only in a turn or a dash. At any other time, its bends and the places of all its dots are exactly what they'd be if it were hurt.
+- Only tested: the deal gives hurt birds the same places, joints and routines as actors.
+
+**Every bird stays in view,** with a patch of at least 220 by 64 pixels, in a window that's at least 320 by 568, 440 by 500 or 640 by 320. In a smaller one, a patch shrinks as far as 160 by 48, and then the page scrolls. These sizes grow if the browser's text is enlarged.
+
+- Proved: the rows and columns that are chosen have a place for every bird, and fit the sand. They leave patches of 220 by 64 on any sand that's at least 320 by 384, 440 by 312 or 640 by 192. They leave 160 by 48 on any that's 160 wide and has the least height that the page asks for.
+- Only tested: that the styles follow that choice, and leave that much sand. No patch, name or button is cut off or overlaps another, at 12 window sizes in every round and over 150 in the last. That's with the test machine's fonts, at their usual size.
+- Only tested: every dot stays inside its patch. In screenshots of each round, every dot stands out from the sand and nothing else on a patch does, whether the bird is unmarked, marked or paused.
+
+**A round is scored once.**
+
+- Proved: it earns stars just when the hurt bird was picked: three before 24 seconds, two before 48, and then one. A rescue leaves the earlier ones alone, and the next round opens just when this one has had its rescue.
+
+The slow motion, the feathers, the protractor, the chart, the clock, the words, the controls, the total of stars and the saved best are only tested. No rule above rests on a check at run time. No test says how hard a slip is for a person to notice, and nobody has playtested the difficulty.
 
 ## The code
 
 | In site/src | |
 |-|-|
 | rules/ | Joints, routines, birds, rounds and scoring, with their claims. Bends are whole numbers. |
-| figure/ | Turns bends into a skeleton's points, and sets the replay's pace. |
+| figure/ | Turns bends into a skeleton's points, arranges the flock, and sets the replay's pace. |
 | paint/ | Draws dots, feathers, scenery and the chart. |
 | views/ | The screens, each with its styles. |
 | game.stet | The state, and what the warden can do to it. |
+
+A Stet test can't read a screenshot, so site/host/screenshots.mjs does that for site/src/visibility.tests, which test/visibility.sh runs. It's no part of the page.
 
 The page uses Stet's look, icons, tabs, dialog and shortcuts. It leaves out extra/data_table, since the closing log is a gallery of moving birds and not a table, and tooltips, since a popup could cover a slip. The field guide gives the keys in one sentence, where the shortcuts' help sheet would have two rows for each bird.

@@ -28,3 +28,11 @@ test "a key doesn't rescue a bird that isn't there, or one that's behind the gui
   tab.click("Close")
   expect tab.texts(css("h1")) == ["Two bowed heads"]
 }
+
+test "a mark stays on when its key is held down a little too long" {
+  tab = open_first_round()
+  tab.key_down("a")
+  tab.key_repeat("a")
+  tab.key_up("a")
+  expect tab.texts(css(".marked h2")) == ["Ash"]
+}

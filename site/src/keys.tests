@@ -36,3 +36,17 @@ test "a mark stays on when its key is held down a little too long" {
   tab.key_up("a")
   expect tab.texts(css(".marked h2")) == ["Ash"]
 }
+
+test "each kind of shortcut acts when its key goes down, and not again while it's held" {
+  (key, has_shift) = each(("a", false), ("b", false), ("p", false), ("?", false), ("b", true))
+  tab = open_first_round()
+  untouched = tab.screen()
+  if has_shift { tab.key_down("shift") }
+  tab.key_down(key)
+  pressed = tab.screen()
+  expect pressed != untouched
+  for _ in 0..3 {
+    tab.key_repeat(key)
+    expect tab.screen() == pressed
+  }
+}

@@ -9,6 +9,9 @@ var listener = shortcuts.Listener()
 
 pub fn press(event: KeyEvent) {
   order = @listener.press(event, commands()) else return
+
+  // A held key would otherwise turn a mark or a pause on and off.
+  if event.repeat { return }
   match order {
     :rescue(place) => game.rescue(place)
     :mark(place) => game.toggle_mark(place)

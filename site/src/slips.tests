@@ -4,7 +4,9 @@ import ./figure/pose { Pose }
 import ./rules/anatomy { Dot, Joint }
 import ./rules/bird { Bird }
 import ./rules/round { Round }
-import ./warden { colors_in_patch, go_to_next_round, is_light, open_first_round, patch }
+import ./warden {
+  colors_in_patch, go_to_next_round, is_light, open_first_round, open_last_round, patch,
+}
 
 const beaches = [7, 107]
 
@@ -90,4 +92,33 @@ test "a slip comes round again on a marked bird, on a phone's dense screen, with
   due = next_stride(round.birds[0], 24_000)
   watch_for(tab, due - 1000)
   check_dots(tab, round, 0, due)
+}
+
+// This isn't told the time, so it looks for any of the poses in which the joint is at 60 degrees.
+fn shows_slip(tab: BrowserTab, bird: Bird, place: Int) -> Bool {
+  hinge = bird.favored.hinge()
+  List
+    .filled_by(1200, step => step * 10)
+    .filter(time => bird.bend(bird.favored, time) >= 60_000)
+    .any(time => {
+      dots = [hinge.anchor, hinge.pivot, hinge.tip].map(dot => Pose(bird, time).dot(dot))
+      colors_in_patch(tab, patch(place), dots).all(is_light)
+    })
+}
+
+test "a device that draws five frames a second still shows a master's slip" with test_tabs {
+  set_time_limit(300s)
+
+  // Dune lifts its leg for a fifth of a second, from 1.4 seconds into the round.
+  tab = open_last_round(beach: 9)
+  dune = Round.deal(9, 7).birds[3]
+  tab.set_frame_rate(5)
+  wait(400ms)
+  expect not shows_slip(tab, dune, 3)
+  var frames = 0
+  while not shows_slip(tab, dune, 3) {
+    frames += 1
+    expect frames < 60
+    wait(200ms)
+  }
 }

@@ -24,8 +24,8 @@ pub fn go_to_next_round(tab: BrowserTab) {
   tab.click("Next round")
 }
 
-pub fn open_last_round(has_touch_screen: Bool = false) -> BrowserTab {
-  tab = open_first_round(has_touch_screen: has_touch_screen)
+pub fn open_last_round(beach: Int = 7, has_touch_screen: Bool = false) -> BrowserTab {
+  tab = open_first_round(beach: beach, has_touch_screen: has_touch_screen)
   for _ in 0..7 {
     wait(1s)
     tab.click("Rescue Ash")

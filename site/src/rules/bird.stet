@@ -1,6 +1,6 @@
 // A bird, hurt or acting, and how far each of its joints is bent at any time.
 import ./anatomy { Joint, Limb }
-import ./effort { Share, effort, peak_phase, surge, whole }
+import ./effort { Share, effort, peak_phase, peak_reach, surge, whole }
 import ./routine { Heading, LapTime, Routine, Strain, lap_length }
 
 // Bends are in thousandths of a degree, so that they stay smooth in slow motion.
@@ -88,6 +88,22 @@ pub spec fn Bird.slips_in_view(self, time: Int) -> Bool {
 pub proof fn every_actor_slips(bird: Bird, time: Int) {
   require 0 <= time <= Int.max_value()
   claim if bird.role != :hurt and time % lap_length == bird.telltale() { bird.slips_in_view(time) }
+}
+
+// The slip is just as plain for a moment before and after it's `due`.
+pub proof fn a_slip_lasts(bird: Bird, due: Int, time: Int) {
+  require 0 <= due <= Int.max_value() and 0 <= time <= Int.max_value()
+  require bird.role != :hurt and due % lap_length == bird.telltale()
+  require (time - due).abs() <= peak_reach
+  claim bird.slips_in_view(time)
+
+  prove bird.routine.phase(due) == peak_phase(bird.favored)
+  prove bird.routine.beat(due) == bird.routine.beat_of(bird.strain, best_heading(bird.favored))
+  prove bird.routine.lap_time(time) == bird.routine.lap_time(due) + time - due
+  prove bird.routine.beat(time) == bird.routine.beat(due)
+  prove bird.routine.phase(time) == peak_phase(bird.favored) + time - due
+  prove bird.routine.move(time) == bird.strain.move
+  prove bird.lapse(time) == whole
 }
 
 // A warden who rules out every bird that slips never rules out the one that needs help.

@@ -27,9 +27,15 @@ pub table peak_phase(joint: Joint) -> Phase {
   _          => 800
 }
 
+// It's asked for nearly as much for this many milliseconds on each side.
+pub const peak_reach = 25
+
 // The share of its range that a joint is asked for.
 pub fn effort(joint: Joint, move: Move, phase: Phase) -> Share {
   claim if (move == :turn or move == :dash) and phase == peak_phase(joint) { result == whole }
+  claim if (move == :turn or move == :dash) and (phase - peak_phase(joint)).abs() <= peak_reach {
+    surge(phase) == whole and result >= if joint.limb == :leg { 875 } else { whole }
+  }
 
   match joint.limb {
     :leg => leg_effort(joint, move, phase)

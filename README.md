@@ -31,6 +31,7 @@ No proof reaches the views, the styles or the browser. So each rule is proved as
 **Every actor slips in every lap,** including the first.
 
 - Proved: it does so in a turn or a dash, outside a pivot, and reaches at least 60°. The hurt bird never does.
+- Proved: the clock can't step over it. However far apart two frames are, if the stride falls between them, the joint is at 60° or more at one of them. So below 20 frames a second, the birds and the clock slow down.
 - Only tested: even the best actor's slip lasts over a tenth of a second, and moves a dot by more than its own width.
 
 **The dots that show the slip are always lit.**

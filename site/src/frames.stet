@@ -1,8 +1,9 @@
-import ./rules/bird { Bird }
+import ./rules/bird { Bird, a_slip_lasts }
 import ./rules/routine { lap_length }
 
-// A hidden tab gets no frames, so a longer gap than this counts as only this many milliseconds.
-const longest_gap = 250
+// A longer gap between frames counts as only this many milliseconds. So the birds wait in a hidden
+// tab, and on a slow device they slow down and don't skip.
+const longest_gap = 50
 
 pub type Gap = Int where 0 <= it <= longest_gap
 
@@ -12,6 +13,8 @@ pub proof fn a_frame_shows_each_slip(bird: Bird, time: Size, gap: Gap, due: Size
   require not bird.is_hurt() and due % lap_length == bird.telltale()
   require time <= due <= time + gap
   claim bird.slips_in_view(time) or bird.slips_in_view(time + gap)
+
+  a_slip_lasts(bird, due, if 2 * (due - time) <= gap { time } else { time + gap })
 }
 
 // Measures the time between one frame and the next.

@@ -22,9 +22,9 @@ test "between them, the beaches have an actor for each joint that each round can
   expect joints.size == [1, 2, 2, 5, 2, 2, 5, 5][index]
 }
 
-// The frame that's nearest to the bird's next telltale stride, at ten frames a second.
+// The frame that's nearest to the bird's next telltale stride, at twenty frames a second.
 fn next_stride(bird: Bird, now: Int) -> Int {
-  now + ((bird.telltale() + 50) / 100 * 100 - now).floor_mod(12_000)
+  now + ((bird.telltale() + 25) / 50 * 50 - now).floor_mod(12_000)
 }
 
 fn check_dots(tab: BrowserTab, round: Round, place: Int, time: Int) {
@@ -48,15 +48,6 @@ fn check_dots(tab: BrowserTab, round: Round, place: Int, time: Int) {
   expect lit == Set.of(chosen)
 }
 
-// Frames are slow to run, so only the last few are at ten a second.
-fn watch_for(tab: BrowserTab, time: Int) {
-  early = max(0, time - 200) / 200 * 200
-  tab.set_frame_rate(5)
-  wait(Duration.from_ms(early))
-  tab.set_frame_rate(10)
-  wait(Duration.from_ms(time - early))
-}
-
 test "at each telltale stride, the hinge is lit among as many dots as the page says"
     with test_tabs {
   set_time_limit(300s)
@@ -68,13 +59,12 @@ test "at each telltale stride, the hinge is lit among as many dots as the page s
     strides =
       List.filled_by(round.birds.size, place => (next_stride(round.birds[place], time), place))
     for (due, place) in strides.sorted() {
-      watch_for(tab, due - time)
+      wait(Duration.from_ms(due - time))
       time = due
       check_dots(tab, round, place, time)
     }
 
     if index == 7 { break }
-    tab.set_frame_rate(5)
     tab.click("Rescue Ash")
     go_to_next_round(tab)
     time = 0
@@ -90,7 +80,7 @@ test "a slip comes round again on a marked bird, on a phone's dense screen, with
   tab.click("Mark Ash as acting")
   round = Round.deal(7, 0)
   due = next_stride(round.birds[0], 24_000)
-  watch_for(tab, due - 1000)
+  wait(Duration.from_ms(due - 1000))
   check_dots(tab, round, 0, due)
 }
 
@@ -113,7 +103,9 @@ test "a device that draws five frames a second still shows a master's slip" with
   tab = open_last_round(beach: 9)
   dune = Round.deal(9, 7).birds[3]
   tab.set_frame_rate(5)
-  wait(400ms)
+
+  // A wait ends with a frame of its own, unless one is due. This brings the two into step.
+  wait(450ms)
   expect not shows_slip(tab, dune, 3)
   var frames = 0
   while not shows_slip(tab, dune, 3) {

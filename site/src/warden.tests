@@ -9,7 +9,9 @@ pub fn open_first_round(beach: Int = 7, has_touch_screen: Bool = false) -> Brows
   tab = open_blank_tab()
   if has_touch_screen { tab.add_touch_screen() }
   tab.visit("/?beach={beach}")
-  tab.set_frame_rate(5)
+
+  // These are the fewest frames at which the birds move at their true speed.
+  tab.set_frame_rate(20)
   tab.click("Begin the watch")
   wait(1s)
   tab

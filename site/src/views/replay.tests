@@ -115,3 +115,12 @@ test "a master's smaller slip is reported as it is, and each bird's replay start
   tab.click(role(:tab, "Dune"))
   expect tab.value("Replay position") == "0" and tab.is_visible("Pause")
 }
+
+test "on a small phone that's held sideways, the replay shows the bird down to its feet" {
+  tab = open_first_round(has_touch_screen: true)
+  tab.resize(640, 320)
+  tab.click("Rescue Ash")
+  wait_for_replay(tab)
+  box = tab.bounding_box(css(".close-up canvas"))
+  expect box.y >= 0.0 and box.y + box.height <= 320.0
+}

@@ -1,6 +1,6 @@
 // figure/arrangement.stet proves that the patches fit the sand. These check that the styles follow
 // it, and leave it enough sand.
-import test_tabs { BoundingBox, BrowserTab, css, wait }
+import test_tabs { BoundingBox, BrowserTab, css, open_blank_tab, role, wait }
 import ./warden { go_to_next_round, hurt_birds, open_first_round, open_last_round, wait_for_replay }
 
 with test_tabs
@@ -68,16 +68,16 @@ test "in every round, each patch is wholly in the window and clear of the others
 const widths = [320, 375, 439, 440, 499, 500, 560, 639, 640, 659, 660, 749, 750, 1024, 2560]
 const heights = [320, 345, 420, 500, 512, 513, 568, 592, 593, 704, 705, 900, 1440]
 
+fn sizes_between() -> List<(Int, Int)> {
+  widths
+    .flat_map(width => heights.map(height => (width, height)))
+    .filter(size => smallest_windows.any(least => size.0 >= least.0 and size.1 >= least.1))
+}
+
 test "the largest flock fits at all the sizes between, even with a touch screen's larger buttons" {
   set_time_limit(300s)
   tab = open_last_round(has_touch_screen: true)
-  for width in widths {
-    for height in heights {
-      if smallest_windows.any(least => width >= least.0 and height >= least.1) {
-        check_ample_layout(tab, width, height, 6)
-      }
-    }
-  }
+  for (width, height) in sizes_between() { check_ample_layout(tab, width, height, 6) }
 }
 
 test "in a smaller window the birds shrink a little, and then the page scrolls" {
@@ -96,3 +96,43 @@ test "in a smaller window the birds shrink a little, and then the page scrolls" 
 }
 
 fn is_playable(patch: BoundingBox) -> Bool { patch.width >= 160.0 and patch.height >= 48.0 }
+
+// The windows in which any of these parts would have to be scrolled to, within `frame` or the page.
+fn windows_that_cut_off(tab: BrowserTab, parts: Str, frame: Str = "main") -> List<(Int, Int)> {
+  var found = List<(Int, Int)>()
+  for (width, height) in sizes_between() {
+    tab.resize(width, height)
+    outer = tab.bounding_box(css(frame))
+    bottom = min(F64(height), outer.y + outer.height)
+    if tab.bounding_boxes(css(parts)).any(box => box.y < 0.0 or box.y + box.height > bottom) {
+      found.push((width, height))
+    }
+  }
+
+  found
+}
+
+test "the replay's verdict, its bird and the way on need no scrolling" {
+  set_time_limit(300s)
+  tab = open_last_round(has_touch_screen: true)
+  wait(1s)
+  tab.click("Rescue Dune")
+  wait_for_replay(tab)
+  expect windows_that_cut_off(tab, ".headline > *, .close-up canvas, .onward") == []
+}
+
+test "the first screen's bird and its button need no scrolling" {
+  set_time_limit(300s)
+  tab = open_blank_tab()
+  tab.add_touch_screen()
+  tab.visit("/")
+  expect windows_that_cut_off(tab, "h1, .host canvas, .primary") == []
+}
+
+test "the field guide's birds and their captions need no scrolling" {
+  set_time_limit(300s)
+  tab = open_first_round(has_touch_screen: true)
+  tab.click("Field guide")
+  tab.click(role(:tab, each("Trailing wing", "Stiff leg")))
+  expect windows_that_cut_off(tab, "figure", frame: "dialog") == []
+}

@@ -12,3 +12,9 @@ figcaption { color: var(--ink); font: italic 1.25rem var(--font-heading); text-a
 .fader input { width: min(16rem, 50%) }
 
 .keys { margin-top: 0.75rem; min-height: 0; color: var(--faint-ink); font-size: 0.875rem; text-align: center }
+
+/* A short window has room for the birds only beside the note. */
+@media (max-height: 30rem) and (min-width: 36rem) {
+  .lesson { display: grid; grid-template-columns: 1fr 1fr; gap: 1rem }
+  figure div { height: 6.5rem }
+}

@@ -45,7 +45,7 @@ pub view Guide(on.close) {
     >
       view label(choice) { {words.injury(choice.limb)} }
     </tabs.Tabs>
-    <tabs.Panel id="joints">
+    <tabs.Panel id="joints" class="lesson">
       <p>{words.field_note(@joint.limb)}</p>
       <div class="pair">
         <Specimen kind={:hurt} joint={@joint} time={@time} plumage={@plumage}/>

@@ -21,7 +21,8 @@
   padding: 0;
 }
 
-.close-up { position: relative; min-height: 11rem }
+/* The notes beside it may run past the bottom of a short window, but the bird mustn't. */
+.close-up { position: relative; min-height: 10rem; max-height: calc(76dvh - 4.5rem) }
 
 .gauge { position: absolute; top: 0.5rem; display: grid; color: var(--slip) }
 .gauge strong { font: 500 clamp(1.8rem, 6dvh, 3.2rem) / 1 var(--font-heading) }
@@ -43,8 +44,12 @@
 .gauge.honest, .notes .honest { color: var(--honest) }
 
 @media (max-aspect-ratio: 4 / 5) {
-  .replay { grid-template: "choices" auto "panel" 1fr "onward" auto / minmax(0, 1fr) }
-  .panel { grid-template: 1fr auto / minmax(0, 1fr) }
+  .replay { display: flex; flex-direction: column }
+  .panel { flex: 1; grid-template: 1fr auto / minmax(0, 1fr) }
   .trace { height: clamp(4rem, 10dvh, 10rem) }
   .choices :global(svg) { display: none }
+
+  /* This gets the focus, which would scroll the verdict away if it were below the window. */
+  .onward { position: sticky; bottom: 0.5rem; align-self: stretch }
+  .notes input, .notes button { scroll-margin-bottom: 4rem }
 }

@@ -8,12 +8,17 @@
   padding: 0 1.5rem 4dvh;
 }
 
-.host { position: relative; min-height: 10rem }
+.host { position: relative; min-height: 8rem }
 
 .story { display: grid; align-content: center; gap: 0.8em; font: clamp(1rem, min(4.4vw, 2.8dvh), 1.45rem) / 1.4 var(--font-heading) }
 .story strong { color: var(--slip); font-weight: 600 }
 .story .honest { color: var(--honest) }
 .story button { margin-top: 0.5rem; min-height: 2.75rem; padding-inline: 1.3rem; font: 600 1rem var(--font-sans) }
+
+/* In a short window, the story gets wider so that its buttons stay in view. */
+@media (max-height: 37rem) {
+  .title { grid-template-columns: minmax(0, 1fr) minmax(0, 2fr) }
+}
 
 @media (max-aspect-ratio: 4 / 5) {
   .title { grid-template: 1fr auto / minmax(0, 1fr) }

@@ -25,23 +25,24 @@ No proof reaches the views, the styles or the browser. So each rule is proved as
 
 **Each round has exactly one hurt bird, whose joint never goes past its limit.**
 
-- Proved: one bird in each flock is hurt, and its joint never passes 20°. Every bird moves its other joints freely.
+- Proved: one bird in each flock is hurt, and its joint never passes 20°. No bird holds back any joint but the one that it favors.
 - Only tested: when a bird is side-on, the angle between its dots matches that bend to a tenth of a degree. It's foreshortened for the half second of a pivot.
 
 **Every actor slips in every lap,** including the first.
 
 - Proved: it does so in a turn or a dash, outside a pivot, and reaches at least 60°. The hurt bird never does.
 - Proved: the clock can't step over it. However far apart two frames are, if the stride falls between them, the joint is at 60° or more at one of them. So below 20 frames a second, the birds and the clock slow down.
+- Only tested: that the page paints each step of that clock, at five frames a second.
 - Only tested: even the best actor's slip lasts over a tenth of a second, and moves a dot by more than its own width.
 
 **The dots that show the slip are always lit.**
 
-- Proved: each round has fewer dots than the one before, and they include the three that make the favored joint's angle. Asked for a bird without feathers, the painter draws one disc for each of those dots, where the pose puts it, and lights no others. That proof assumes that Stet's page runtime behaves as its model says.
-- Only tested: that no dot is chosen twice, that the page asks for the right bird and time, and that the discs land on the right pixels. Over two evenings, which have an actor for every joint that each round can deal, each bird's dots are read back at its telltale stride, and counted against the figure in the top bar.
+- Proved: each round has fewer dots than the one before. None is chosen twice, and they include the three that make the favored joint's angle. Asked for a bird without feathers, the painter draws one disc for each of those dots, where the pose puts it, and lights no others. That proof assumes that Stet's page runtime behaves as its model says.
+- Only tested: that those are the right three for each joint, that the page asks for the right bird and time, and that the discs land on the right pixels. Over two evenings, which have an actor for every joint that each round can deal, each bird's dots are read back at its telltale stride, and counted against the figure in the top bar.
 
 **Nothing but a slip tells the birds apart.**
 
-- Proved: an actor forgets only in a turn or a dash. At any other time, its bends and the places of all its dots are exactly what they'd be if it were hurt.
+- Proved: an actor forgets only in a turn or a dash. At any other time, its bends and the places of all its dots are exactly what they'd be if it were hurt. It always has the same dots lit as if it were hurt.
 - Only tested: the deal gives hurt birds the same places, joints and routines as actors.
 
 **Every bird stays in view,** with a patch of at least 220 by 64 pixels, in a window that's at least 320 by 568, 440 by 500 or 640 by 320. In a smaller one, a patch shrinks as far as 160 by 48, and then the page scrolls. These sizes grow if the browser's text is enlarged.

@@ -1,4 +1,4 @@
-import ./rules/bird { Bird, a_slip_lasts }
+import ./rules/bird { Bird, a_slip_lasts, degree }
 import ./rules/routine { lap_length }
 
 // A longer gap between frames counts as only this many milliseconds. So the birds wait in a hidden
@@ -13,6 +13,7 @@ pub proof fn a_frame_shows_each_slip(bird: Bird, time: Size, gap: Gap, due: Size
   require not bird.is_hurt() and due % lap_length == bird.telltale()
   require time <= due <= time + gap
   claim bird.slips_in_view(time) or bird.slips_in_view(time + gap)
+  claim max(bird.bend(bird.favored, time), bird.bend(bird.favored, time + gap)) >= 60 * degree
 
   a_slip_lasts(bird, due, if 2 * (due - time) <= gap { time } else { time + gap })
 }

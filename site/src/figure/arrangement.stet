@@ -31,6 +31,8 @@ pub fn Arrangement.cell(self, birds: FlockSize, sand: Area) -> Area {
 }
 
 pub fn Arrangement.patch(self, birds: FlockSize, sand: Area) -> Area {
+  claim result.width * @columns <= sand.width and result.height * @rows(birds) <= sand.height
+
   cell = @cell(birds, sand)
   if @is_tag_beside {
     return Area { ..cell, width: max(0, cell.width - tag_width_beside) }

@@ -63,11 +63,26 @@ pub fn lit_dots(joint: Joint, count: DotCount) -> List<Dot> {
   }
 
   claim result.size == count
+  claim every dot: Dot { result.count(other => other == dot) <= 1 }
   claim never panics
 
   hinge = joint.hinge()
   var lit: List<Dot> = [hinge.anchor, hinge.pivot, hinge.tip]
   spare = by_importance.filter(dot => not hinge.has(dot))
+  prove spare.size == 9
+  prove every dot: Dot { by_importance.count(other => other == dot) <= 1 }
+  prove every dot: Dot {
+    spare.count(other => other == dot) <= if hinge.has(dot) { 0 } else { 1 }
+  }
+
+  prove every dot: Dot {
+    spare[..count - 3].count(other => other == dot) <= spare.count(other => other == dot)
+  }
+
+  prove every dot: Dot {
+    lit.count(other => other == dot) == if hinge.has(dot) { 1 } else { 0 }
+  }
+
   lit.extend(spare[..count - 3])
   lit
 }

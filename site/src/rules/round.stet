@@ -38,8 +38,14 @@ pub fn Round.dots_of(self, bird: Bird) -> List<Dot> {
   }
 
   claim result.size == @dot_count
+  claim every dot: Dot { result.count(other => other == dot) <= 1 }
 
   lit_dots(bird.favored, @dot_count)
+}
+
+// Which dots are lit says nothing about whether a bird is hurt.
+pub proof fn lit_dots_give_nothing_away(round: Round, bird: Bird) {
+  claim round.dots_of(bird) == round.dots_of(Bird { ..bird, role: :hurt })
 }
 
 fn deal_joint(edit rng: Rng, plan: Level) -> Joint {

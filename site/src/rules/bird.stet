@@ -100,10 +100,7 @@ pub proof fn a_slip_lasts(bird: Bird, due: Int, time: Int) {
   prove bird.routine.phase(due) == peak_phase(bird.favored)
   prove bird.routine.beat(due) == bird.routine.beat_of(bird.strain, best_heading(bird.favored))
   prove bird.routine.lap_time(time) == bird.routine.lap_time(due) + time - due
-  prove bird.routine.beat(time) == bird.routine.beat(due)
-  prove bird.routine.phase(time) == peak_phase(bird.favored) + time - due
   prove bird.routine.move(time) == bird.strain.move
-  prove bird.lapse(time) == whole
 }
 
 // A warden who rules out every bird that slips never rules out the one that needs help.

@@ -9,6 +9,15 @@ It's a web page on 2D canvases, written in Stet. Stet's pages are experimental, 
     stet test --scripts  # also runs the test that reads screenshots
     stet prove
 
+## Questions for the owner
+
+The spec doesn't settle these.
+
+- **Should an evening outlast a reload?** Today a reload loses its rounds and its log, with no warning. It could be saved and resumed, but then reloading a friend's link would no longer start it over.
+- **Is the best actor's leg slip too small?** It moves the foot about 3 pixels on the smallest phone, where a neck's moves the head 8 and a wing's moves the tip 23. Legs could slip further, which would make rounds 7 and 8 easier.
+- **May a hurt bird's dots seem to pass its limit in a pivot?** Its joint never does, but for that half second it's seen from the front. The angle between a hurt neck's dots then sweeps from 179° to 0° and back, where a slip takes it to about 130°. A wing's is distorted too. The birds could flip round in one frame, which would look less like a turn.
+- **Does a phone have to fit enlarged text?** At 150%, the last round fits windows that are half as large again as those given below. On a phone that's 390 wide, it scrolls both ways. The briefing could be hidden there. This was tried once, and has no test.
+
 ## Playing
 
 - Click the bird that needs help. **Acting** marks one that you've ruled out, and costs nothing.
@@ -49,6 +58,7 @@ No proof reaches the views, the styles or the browser. So each rule is proved as
 
 - Proved: the rows and columns that are chosen have a place for every bird, and fit the sand. They leave patches of 220 by 64 on any sand that's at least 320 by 384, 440 by 312 or 640 by 192. They leave 160 by 48 on any that's 160 wide and has the least height that the page asks for.
 - Only tested: that the styles follow that choice, and leave that much sand. No patch, name or button is cut off or overlaps another, at 12 window sizes in every round and over 150 in the last. That's with the test machine's fonts, at their usual size.
+- Only tested: at those 150 sizes, the replay's verdict, bird and next button need no scrolling. Nor do the birds on the first screen and in the field guide. The replay's chart and tabs, and the log, may need it.
 - Only tested: every dot stays inside its patch. In screenshots of each round, every dot stands out from the sand and nothing else on a patch does, whether the bird is unmarked, marked or paused.
 
 **A round is scored once.**

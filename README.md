@@ -41,7 +41,7 @@ No proof reaches the views, the styles or the browser. So each rule is proved as
 
 - Proved: it does so in a turn or a dash, outside a pivot, and reaches at least 60°. The hurt bird never does.
 - Proved: the clock can't step over it. However far apart two frames are, if the stride falls between them, the joint is at 60° or more at one of them. So below 20 frames a second, the birds and the clock slow down.
-- Only tested: that the page paints each step of that clock, at five frames a second.
+- Only tested: that the page goes by that clock. At five frames a second, the best actor's leg slip is read back from its canvas.
 - Only tested: even the best actor's slip lasts over a tenth of a second, and moves a dot by more than its own width.
 
 **The dots that show the slip are always lit.**
@@ -58,7 +58,7 @@ No proof reaches the views, the styles or the browser. So each rule is proved as
 
 - Proved: the rows and columns that are chosen have a place for every bird, and fit the sand. They leave patches of 220 by 64 on any sand that's at least 320 by 384, 440 by 312 or 640 by 192. They leave 160 by 48 on any that's 160 wide and has the least height that the page asks for.
 - Only tested: that the styles follow that choice, and leave that much sand. No patch, name or button is cut off or overlaps another, at 12 window sizes in every round and over 150 in the last. That's with the test machine's fonts, at their usual size.
-- Only tested: at those 150 sizes, the replay's verdict, bird and next button need no scrolling. Nor do the birds on the first screen and in the field guide. The replay's chart and tabs, and the log, may need it.
+- Only tested: at the last round's sizes, the replay's verdict, bird and next button need no scrolling. Nor do the birds on the first screen and in the field guide. The replay's chart and tabs, and the log, may need it.
 - Only tested: every dot stays inside its patch. In screenshots of each round, every dot stands out from the sand and nothing else on a patch does, whether the bird is unmarked, marked or paused.
 
 **A round is scored once.**

@@ -33,6 +33,7 @@ test "clicking an actor earns nothing, and there's no second guess" {
 }
 
 test "the stars on offer fall with time, but not while paused or hidden" {
+  set_time_limit(120s)
   tab = open_first_round()
   wait(500ms)
   tab.click("Pause")

@@ -1,5 +1,8 @@
 import test_tabs { BrowserTab, css, wait }
-import ../warden { go_to_next_round, hurt_birds, open_first_round, wait_for_replay }
+import ../figure/pose { Pose }
+import ../rules/anatomy { Dot }
+import ../rules/round { Round }
+import ../warden { go_to_next_round, hurt_birds, is_light, open_first_round, wait_for_replay }
 
 with test_tabs
 
@@ -59,4 +62,36 @@ test "a worse evening keeps the old best, and another beach starts afresh" {
   tab.click("Watch another beach")
   expect tab.texts(css(".progress > *")) == ["Round 1 of 8", "12 dots", "0 stars"]
   expect not tab.address().contains("beach")
+}
+
+// The dots of a missed bird that show in its portrait. One that passes behind a dot that the round
+// had lit can't be read, and is left out.
+fn dots_in_portrait(tab: BrowserTab, index: Int, time: Int) -> List<Dot> {
+  round = Round.deal(7, index)
+  bird = round.birds[round.hurt]
+  (pose, chosen) = (Pose(bird, time), round.dots_of(bird))
+  canvas = css(".log li:nth-child({index + 1}) canvas")
+  box = tab.bounding_box(canvas)
+
+  // The camera follows the hip, and takes in 170 units, with the sand 148 down.
+  scale = box.height / 170.0
+  Dot.all.filter(dot => {
+    place = pose.dot(dot)
+    (x, y) = (box.width / 2.0 + (place.x - pose.hip.x) * scale, (148.0 + place.y) * scale)
+    (chosen.has(dot) or chosen.all(other => (pose.dot(other) - place).length() > 5.0))
+      and is_light(tab.color_at(canvas, x, y))
+  })
+}
+
+test "a missed bird has just the dots that it had in its round" {
+  set_time_limit(120s)
+  tab = open_first_round()
+  play_evening(tab, [1, 2, 3, 4, 5, 6, 7, 8])
+  wait(1s)
+
+  // The clock stopped for the replay, 2650 milliseconds after the rescue, and has run on since.
+  time = 1000 + 2650 + 1000
+  shown = List.filled_by(8, index => dots_in_portrait(tab, index, time))
+  expect shown.map(dots => Int(dots.size)) == [12, 11, 10, 9, 7, 6, 5, 3]
+  expect shown[7] == [:head, :breast, :tail]
 }

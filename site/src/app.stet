@@ -1,6 +1,8 @@
 // The Plover's Act: find the one hurt bird among actors that are shown only as points of light.
 import ./game
 import ./keys
+import ./paint/lights { paint_lights }
+import ./paint/patch
 import ./rules/levels { round_count }
 import ./views/backdrop { Sand, Sky }
 import ./views/flock { Flock }
@@ -10,6 +12,16 @@ import ./views/replay { Replay }
 import ./views/title { Title }
 import ./views/top_bar { TopBar }
 import ./words
+
+// A round's bird is lit only where a claim says which dots it has. The birds on the first screen
+// and in the field guide belong to no round.
+claim never uses paint_lights except [
+  patch.paint_patch,
+  log.paint_portrait,
+  replay.paint_stride,
+  Title,
+  Guide,
+]
 
 view Page() {
   <main class="dark" on.keydown={keys.press(event)}>

@@ -4,6 +4,8 @@ import icons { Icon }
 import ../figure/pose { Pose }
 import ../game
 import ../paint/close_up { paint_close_up }
+import ../paint/lights { paint_lights }
+import ../paint/surface { Surface }
 import ../rules/anatomy { Dot }
 import ../rules/evening { Rescue }
 import ../rules/round { Round }
@@ -22,13 +24,21 @@ pub view WardensLog() {
   </section>
 }
 
+fn paint_portrait(surface: Surface, round: Round, time: Int, is_rescued: Bool) {
+  // A missed bird has just the dots that it had in its round, and a rescued one has none.
+  claim paint_lights.calls.size == if is_rescued { 0 } else { 1 }
+  claim before paint_lights(_, _, dots, _) { dots == round.dots_of(round.birds[round.hurt]) }
+
+  bird = round.birds[round.hurt]
+  paint_close_up(surface, Pose(bird, time), Dot.all, if is_rescued { 1.0 } else { 0.0 })
+}
+
 view Entry(number: Int, round: Round, rescue: Rescue) {
   live bird = round.birds[round.hurt]
-  live plumage = if rescue.is_right() { 1.0 } else { 0.0 }
 
   <li>
     <div class="portrait">
-      <Animation on.frame={paint_close_up(value, Pose(@bird, game.time), Dot.all, @plumage)}/>
+      <Animation on.frame={paint_portrait(value, round, game.time, rescue.is_right())}/>
     </div>
     <h2>
       "Round {number}: " if rescue.is_right() { "rescued" } else { "missed" }

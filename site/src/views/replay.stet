@@ -6,6 +6,7 @@ import ../figure/pose { Pose }
 import ../frames { Frames }
 import ../game
 import ../paint/close_up { paint_close_up, paint_protractor }
+import ../paint/lights { paint_lights }
 import ../paint/surface { Surface }
 import ../paint/trace { paint_trace }
 import ../rules/bird { Bird, degree }
@@ -100,18 +101,20 @@ view Player(bird: Bird, name: Str) {
   </div>
 }
 
+fn paint_stride(surface: Surface, bird: Bird, time: Int) {
+  claim paint_lights never called
+
+  pose = Pose(bird, time)
+  paint_close_up(surface, pose, [], 1.0)
+  paint_protractor(surface.pen, pose, bird.favored)
+}
+
 view CloseUp(bird: Bird, time: Int, is_slow: Bool) {
   live degrees = bird.bend(bird.favored, time).ceil_div(degree)
   live limit = bird.favored.limb.limit
 
-  fn paint(surface: Surface) {
-    pose = Pose(bird, time)
-    paint_close_up(surface, pose, [], 1.0)
-    paint_protractor(surface.pen, pose, bird.favored)
-  }
-
   <div class="close-up">
-    <Animation on.frame={paint(value)}/>
+    <Animation on.frame={paint_stride(value, bird, time)}/>
     <p class="gauge" class.honest={@degrees <= @limit}>
       <strong>"{@degrees}°"</strong>
       <span>"{bird.favored.label}, limit {@limit}°"</span>

@@ -48,6 +48,7 @@ No proof reaches the views, the styles or the browser. So each rule is proved as
 
 - Proved: each round has fewer dots than the one before. None is chosen twice, and they include the three that make the favored joint's angle. Asked for a bird without feathers, the painter draws one disc for each of those dots, where the pose puts it, and lights no others. That proof assumes that Stet's page runtime behaves as its model says.
 - Only tested: that those are the right three for each joint, that the page asks for the right bird and time, and that the discs land on the right pixels. Over two evenings, which have an actor for every joint that each round can deal, each bird's dots are read back at its telltale stride, and counted against the figure in the top bar.
+- Proved: the log's painter lights a missed bird with just the dots that it had in its round, and a rescued one with none. No other screen can light a bird, except the first screen and the field guide, whose birds belong to no round. That each entry is given its own round is only tested.
 
 **Nothing but a slip tells the birds apart.**
 

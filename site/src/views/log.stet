@@ -6,7 +6,6 @@ import ../game
 import ../paint/close_up { paint_close_up }
 import ../paint/lights { paint_lights }
 import ../paint/surface { Surface }
-import ../rules/anatomy { Dot }
 import ../rules/evening { Rescue }
 import ../rules/round { Round }
 import ./animation { Animation }
@@ -30,7 +29,7 @@ fn paint_portrait(surface: Surface, round: Round, time: Int, is_rescued: Bool) {
   claim before paint_lights(_, _, dots, _) { dots == round.dots_of(round.birds[round.hurt]) }
 
   bird = round.birds[round.hurt]
-  paint_close_up(surface, Pose(bird, time), Dot.all, if is_rescued { 1.0 } else { 0.0 })
+  paint_close_up(surface, Pose(bird, time), round.dots_of(bird), if is_rescued { 1.0 } else { 0.0 })
 }
 
 view Entry(number: Int, round: Round, rescue: Rescue) {

@@ -9,14 +9,23 @@ It's a web page on 2D canvases, written in Stet. Stet's pages are experimental, 
     stet test --scripts  # also runs the test that reads screenshots
     stet prove
 
-## Questions for the owner
+## The owner's rules
 
-The spec doesn't settle these.
+**An evening outlasts a reload.** One evening is kept in the browser as it's played. Reloading never takes back a rescue, scores a round twice, or changes the birds or the stars already earned.
 
-- **Should an evening outlast a reload?** Today a reload loses its rounds and its log, with no warning. It could be saved and resumed, but then reloading a friend's link would no longer start it over.
-- **Is the best actor's leg slip too small?** It moves the foot about 3 pixels on the smallest phone, where a neck's moves the head 8 and a wing's moves the tip 23. Legs could slip further, which would make rounds 7 and 8 easier.
-- **May a hurt bird's dots seem to pass its limit in a pivot?** Its joint never does, but for that half second it's seen from the front. The angle between a hurt neck's dots then sweeps from 179° to 0° and back, where a slip takes it to about 130°. A wing's is distorted too. The birds could flip round in one frame, which would look less like a turn.
-- **Does a phone have to fit enlarged text?** At 150%, the last round fits windows that are half as large again as those given below. On a phone that's 390 wide, it scrolls both ways. The briefing could be hidden there. This was tried once, and has no test.
+- When one is kept, the first screen offers **Carry on**, with the round's number, and **Start over**. Once it has had its eighth rescue, that screen offers Begin the watch and **See your log**.
+- Carry on opens an undecided round paused, with the same birds, marks and stars. Its clock is where it stopped, or at most a second earlier, and time away doesn't count. A double click on Carry on rescues nobody.
+- A rescue counts from the moment it's made. If the round has had one, Carry on opens its replay.
+- Start over begins round 1, on the link's beach if there's a link, and otherwise on a new one.
+- A link to a different beach offers only that beach. The kept evening is replaced when the warden begins another, and not before.
+- With two tabs, the last to save wins, and two evenings are never mixed.
+- If what's kept is damaged or impossible, the game starts afresh. If the browser can't save, it can still be played. A best evening that an earlier version saved still counts.
+
+**Every slip is plain on a small phone.** On a patch of 220 by 64, every actor's telltale stride puts the favored joint's tip at least 6 pixels from where it would be if the bird were hurt. A better actor never slips further than a worse one.
+
+**A pivot is no slip.** Every bird's dots bunch together as it swings round to face you, so a hurt bird's can seem to pass its limit. Each tab of the field guide warns of that, and says that the moment to watch comes just after.
+
+**A phone needn't fit enlarged text.** At 150%, the last round fits windows that are half as large again as those given below, and on a phone that's 390 wide it scrolls both ways. This was tried once, and has no test.
 
 ## Playing
 
@@ -26,7 +35,7 @@ The spec doesn't settle these.
 - The birds repeat a 12-second lap. The right bird earns three stars in the first 24 seconds, two in the next 24, and then one. A wrong one earns none. The clock stops during a pause, in the field guide and in a hidden tab.
 - A bird's initial marks it, Shift and its initial rescues it, P pauses, and ? opens the field guide.
 - A rescue in a round's first half second is taken for a stray double click and ignored, unless you've paused.
-- Your best evening is kept in the browser, but a reload ends the one in progress. A link with `?beach=7` always has the same birds.
+- Your best evening is kept in the browser, and so is the one in progress. A link with `?beach=7` always has the same birds.
 
 ## The rules that it keeps
 

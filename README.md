@@ -51,6 +51,8 @@ No proof reaches the views, the styles or the browser. So each rule is proved as
 - Proved: it does so in a turn or a dash, outside a pivot, and reaches at least 60°. The hurt bird never does.
 - Proved: the clock can't step over it. However far apart two frames are, if the stride falls between them, the joint is at 60° or more at one of them. So below 20 frames a second, the birds and the clock slow down.
 - Only tested: that the page goes by that clock. At five frames a second, the best actor's leg slip is read back from its canvas.
+- Proved: a leg reaches at least 100°, and a better actor's joint never bends further than a worse one's would in its place.
+- Only tested: that the tip then moves 6 pixels or more on a patch of 220 by 64, and no further for a better actor. That's tried for every joint, skill and order of moves, and one foot is read back from its canvas.
 - Only tested: even the best actor's slip lasts over a tenth of a second, and moves a dot by more than its own width.
 
 **The dots that show the slip are always lit.**

@@ -6,6 +6,7 @@ import ./rules/bird { Bird }
 import ./rules/round { Round }
 import ./warden {
   colors_in_patch, go_to_next_round, is_light, open_first_round, open_last_round, patch,
+  pixel_in_patch,
 }
 
 const beaches = [7, 107]
@@ -113,4 +114,16 @@ test "a device that draws five frames a second still shows a master's slip" with
     expect frames < 60
     wait(200ms)
   }
+}
+
+test "on a small phone, a master's lifted foot is drawn 6 pixels from a hurt one's" with test_tabs {
+  set_time_limit(120s)
+  tab = open_last_round()
+  tab.resize(640, 320)
+  wait(10_500ms)
+  cove = Round.deal(7, 7).birds[2]
+  feet = [cove, Bird { ..cove, role: :hurt }].map(bird => Pose(bird, 10_500).dot(:left_foot))
+  expect colors_in_patch(tab, patch(2), feet).map(color => color.a > 220) == [true, false]
+  box = tab.bounding_box(patch(2))
+  expect (pixel_in_patch(box, feet[0]) - pixel_in_patch(box, feet[1])).length() >= 6.0
 }

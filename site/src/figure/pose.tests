@@ -1,4 +1,5 @@
 import ../rules/bird { Role, Skill }
+import ../rules/round { Round }
 import ../rules/routine { Crossing, Routine, Strain }
 import ../rules/samples { sample_bird }
 
@@ -107,4 +108,43 @@ test "a slip moves the joint's tip by more than a dot's width, and no dot hides 
   for dot in [hinge.anchor, hinge.pivot, hinge.tip] {
     expect Dot.all.filter(other => (acted.dot(other) - acted.dot(dot)).length() < 3.7) == [dot]
   }
+}
+
+// How far the telltale stride puts the favored joint's tip from a hurt bird's, on a patch of 220 by
+// 64 pixels.
+fn slip_in_pixels(actor: Bird) -> F64 {
+  (tip, due) = (actor.favored.hinge().tip, actor.telltale())
+  moved = Pose(actor, due).dot(tip) - Pose(Bird { ..actor, role: :hurt }, due).dot(tip)
+  moved.length() * min(220.0 / patch_width, 64.0 / (patch_above + patch_below))
+}
+
+test "every actor's slip is 6 pixels or more on the smallest patch, and a better one's is no larger" (
+  head_start: LapTime,
+) {
+  crossings = List.filled_by(12, at => Crossing { dash_at: at % 4, peck_at: (at + 1 + at / 4) % 4 })
+  for out in crossings {
+    for back in crossings {
+      routine = Routine { out, back, head_start }
+      for favored in Joint.all {
+        for strain in Strain.all {
+          slips = [Skill.master, :practiced, :novice].map(skill => slip_in_pixels(Bird {
+            role: :actor(skill),
+            favored,
+            strain,
+            routine,
+          }))
+
+          expect 6.0 <= slips[0] <= slips[1] <= slips[2]
+        }
+      }
+    }
+  }
+}
+
+test "in round 8 of beach 7, Cove's foot slips by 6 pixels, and Dune's neck stays stiff" {
+  birds = Round.deal(7, 7).birds
+  (cove, dune) = (birds[2], birds[3])
+  expect cove.favored == :left_leg and cove.telltale() == 10_504
+  expect cove.routine.move(10_504) == :dash and slip_in_pixels(cove) >= 6.0
+  for time in 0..12_000 { expect dune.bend(:neck, time) <= 20_000 }
 }

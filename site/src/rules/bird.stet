@@ -9,11 +9,12 @@ pub const degree = 1000
 // A slip counts as plain to see if it goes at least this many degrees past the limit.
 pub const plain_margin = 40
 
-// `slip_percent` is how much of the way from its limit to its range an actor's joint slips.
-pub table Skill | slip_percent: Int {
-  novice        | 100  // It slips in every turn and every dash.
-  practiced     | 75   // It slips in every turn, or in every dash.
-  master        | 55   // It slips once in a lap.
+// `slip_percent` is how much of the way from its limit to its range an actor's wing or neck slips.
+// A leg has to go further, since its foot hardly leaves the sand until it's well bent.
+pub table Skill | slip_percent: Int | leg_slip_percent: Int {
+  novice        | 100               | 100  // It slips in every turn and every dash.
+  practiced     | 75                | 95   // It slips in every turn, or in every dash.
+  master        | 55                | 90   // It slips once in a lap.
 }
 
 pub type Role = hurt | actor(Skill)
@@ -61,7 +62,8 @@ fn Bird.slack(self, time: Int) -> Int {
 }
 
 fn overreach(limb: Limb, skill: Skill) -> Int {
-  (limb.range - limb.limit) * skill.slip_percent / 100
+  percent = if limb == :leg { skill.leg_slip_percent } else { skill.slip_percent }
+  (limb.range - limb.limit) * percent / 100
 }
 
 // The heading that puts this joint on the warden's side of the bird.
@@ -117,6 +119,22 @@ pub proof fn one_lap_tells_them_apart(bird: Bird, time: Int) {
   claim if not bird.is_hurt() {
     bird.telltale() < 12_000 and bird.bend(bird.favored, bird.telltale()) >= 60 * degree
   }
+}
+
+// This is the bend that lifts a foot far enough to be seen on a small phone.
+pub proof fn a_leg_slips_a_long_way(bird: Bird) {
+  claim if not bird.is_hurt() and bird.favored.limb == :leg {
+    bird.bend(bird.favored, bird.telltale()) >= 100 * degree
+  }
+}
+
+pub proof fn a_better_actor_never_slips_further(bird: Bird, time: Int) {
+  require 0 <= time <= Int.max_value()
+
+  spec novice = Bird { ..bird, role: :actor(:novice) }.bend(bird.favored, time)
+  spec practiced = Bird { ..bird, role: :actor(:practiced) }.bend(bird.favored, time)
+  spec master = Bird { ..bird, role: :actor(:master) }.bend(bird.favored, time)
+  claim master <= practiced <= novice
 }
 
 // While it walks or pecks, an actor bends each joint just as it would if it were hurt.

@@ -16,15 +16,16 @@ test "better actors slip less often" {
 }
 
 test "better actors slip less far" {
-  (role, degrees) = each(
-    (Role.hurt, 20),
-    (Role.actor(:master), 69),
-    (Role.actor(:practiced), 87),
-    (Role.actor(:novice), 110),
+  (joint, due, degrees) = each(
+    (Joint.left_leg, 7 * 1200 + 900, [20, 101, 105, 110]),
+    (Joint.left_wing, 7 * 1200 + 800, [20, 69, 87, 110]),
+    (Joint.neck, 1200 + 800, [20, 64, 80, 100]),
   )
-  bird = sample_bird(role, :left_leg)
-  expect bird.telltale() == 7 * 1200 + 900
-  expect bird.bend(:left_leg, bird.telltale()) == degrees * 1000
+  for at, role in [Role.hurt, :actor(:master), :actor(:practiced), :actor(:novice)] {
+    bird = sample_bird(role, joint)
+    expect bird.telltale() == due
+    expect bird.bend(joint, due) == degrees[at] * 1000
+  }
 }
 
 test "no joint jumps from one millisecond to the next" {

@@ -107,11 +107,11 @@ test "a master's smaller slip is reported as it is, and each bird's replay start
   wait_for_replay(tab)
   scrub_to(tab, 1500)
   expect tab.texts(css(".gauge strong, .notes p")) == [
-    "69°",
-    "In a dash at 10.5 seconds, Cove forgot, and its left leg reached 69°. A hurt one stops at 20°.",
+    "101°",
+    "In a dash at 10.5 seconds, Cove forgot, and its left leg reached 101°. A hurt one stops at 20°.",
   ]
 
-  expect is_light(color_in_trace(tab, 1.5, 69.0))
+  expect is_light(color_in_trace(tab, 1.5, 101.0))
   tab.click(role(:tab, "Dune"))
   expect tab.value("Replay position") == "0" and tab.is_visible("Pause")
 }

@@ -129,10 +129,22 @@ test "the first screen's bird and its button need no scrolling" {
   expect windows_that_cut_off(tab, "h1, .host canvas, .primary") == []
 }
 
-test "the field guide's birds and their captions need no scrolling" {
+test "the field guide's words, birds and captions need no scrolling" {
   set_time_limit(300s)
   tab = open_first_round(has_touch_screen: true)
   tab.click("Field guide")
-  tab.click(role(:tab, each("Trailing wing", "Stiff leg")))
-  expect windows_that_cut_off(tab, "figure", frame: "dialog") == []
+  tab.click(role(:tab, each("Trailing wing", "Stiff leg", "Bowed neck")))
+
+  // This is the longest caption.
+  wait(2200ms)
+  expect tab.is_visible("There’s the slip")
+  expect windows_that_cut_off(tab, "figure, .advice p", frame: "dialog") == []
+}
+
+test "the field guide's slider and keys need scrolling only in the shortest windows" {
+  set_time_limit(300s)
+  tab = open_first_round(has_touch_screen: true)
+  tab.click("Field guide")
+  cut_off = windows_that_cut_off(tab, ".fader, .keys", frame: "dialog")
+  expect cut_off.filter(((_, height)) => height >= 420) == []
 }

@@ -80,3 +80,5 @@ pub table field_note(limb: Limb) -> Str {
   :leg  => "One leg stays straight, and its foot skims the sand. Keep your eye on that foot in a turn or a dash: if it steps high, it’s an act."
   :neck => "The head hangs level with the breast. Keep your eye on the head in a turn or a dash: if it pops up, it’s an act."
 }
+
+pub const pivot_warning = "Every bird’s dots bunch together as it swings round to face you. That’s no slip: the moment to watch comes just after."

@@ -46,7 +46,10 @@ pub view Guide(on.close) {
       view label(choice) { {words.injury(choice.limb)} }
     </tabs.Tabs>
     <tabs.Panel id="joints" class="lesson">
-      <p>{words.field_note(@joint.limb)}</p>
+      <div class="advice">
+        <p>{words.field_note(@joint.limb)}</p>
+        <p class="warning">{words.pivot_warning}</p>
+      </div>
       <div class="pair">
         <Specimen kind={:hurt} joint={@joint} time={@time} plumage={@plumage}/>
         <Specimen kind={:actor(:novice)} joint={@joint} time={@time} plumage={@plumage}/>

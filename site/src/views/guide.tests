@@ -23,6 +23,16 @@ test "the guide points out the actor's slip as it dashes" {
   expect tab.texts(css("figcaption")) == ["Hurt", "There’s the slip"]
 }
 
+test "each tab warns that a pivot is no slip" {
+  tab = open_first_round()
+  tab.click("Field guide")
+  tab.click(role(:tab, each("Trailing wing", "Stiff leg", "Bowed neck")))
+  expect tab.texts(css(".lesson .warning")) == [
+    "Every bird’s dots bunch together as it swings round to face you. "
+      + "That’s no slip: the moment to watch comes just after.",
+  ]
+}
+
 test "the slider fades the feathers" {
   tab = open_first_round()
   tab.click("Field guide")

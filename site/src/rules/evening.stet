@@ -1,4 +1,5 @@
 // A whole game: eight rounds, with one rescue in each.
+import json { Json }
 import ./levels { RoundIndex, level, round_count }
 import ./round { Round }
 import ./routine { lap_length }
@@ -19,6 +20,7 @@ pub fn stars_on_offer(watched: Int) -> Stars {
 
 // `picked` and `hurt` are places in the flock, and `watched` is in milliseconds.
 pub data Rescue { picked: Int, hurt: Int, watched: Int }
+pub Rescue is Json
 
 pub fn Rescue.is_right(self) -> Bool { @picked == @hurt }
 
@@ -28,6 +30,10 @@ pub fn Rescue.stars(self) -> Stars {
   claim (result == 1) == (@picked == @hurt and @watched >= 48_000)
 
   if @is_right() { stars_on_offer(@watched) } else { 0 }
+}
+
+fn Rescue.could_be_made_in(self, round: Round) -> Bool {
+  0 <= @picked < round.birds.size and @hurt == round.hurt and @watched >= 0
 }
 
 pub type Evening {
@@ -41,9 +47,29 @@ pub type Evening {
   claim @round.dot_count == level(@index).dots
   // The log and a friend's link deal each round again, and get the birds that were watched.
   claim @round == Round.deal(@beach, @index)
+  // Each rescue is of a bird that was there, and is judged against the one that was hurt.
+  claim every at, made in @rescues {
+    0 <= made.picked < level(at).birds
+      and made.hurt == Round.deal(@beach, at).hurt
+      and made.watched >= 0
+  }
 
 pub fn Evening.new(beach: Int) -> Evening {
   Evening { beach, index: 0, round: Round.deal(beach, 0), rescues: [] }
+}
+
+// The evening that has got this far, or none if no evening could have.
+pub fn Evening.restore(beach: Int, index: RoundIndex, rescues: [Rescue]) -> Evening? {
+  claim if result is some(evening) {
+    evening.beach == beach and evening.index == index and evening.rescues == rescues
+  }
+
+  if not (index <= rescues.size <= index + 1) { return none }
+  for at, made in rescues {
+    if not made.could_be_made_in(Round.deal(beach, at)) { return none }
+  }
+
+  Evening { beach, index, round: Round.deal(beach, index), rescues }
 }
 
 // This round's rescue, once it has been made.
@@ -55,6 +81,7 @@ pub fn Evening.stars(self) -> Int { @rescues.sum(rescue => Int(rescue.stars())) 
 
 // Returns false if this round has had its rescue, or there's no such bird.
 pub fn Evening.rescue(edit self, picked: Int, watched: Int) -> Bool {
+  require watched >= 0
   claim result == (old @rescues.size == @index and 0 <= picked < @round.birds.size)
   claim if not result { identical(self, old self) }
   claim if result {

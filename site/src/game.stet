@@ -4,6 +4,7 @@ import router
 import storage
 import ./frames { Frames }
 import ./rules/evening { Evening }
+import ./rules/kept { Kept, is_same_second }
 
 // A rescue this soon is ignored, since it's the second half of a double click on "Next round".
 const settling_time = 500
@@ -30,6 +31,12 @@ Logbook is Json
 live logbook = storage.slot("logbook", Logbook {})
 pub live best_stars = max(@logbook.value.best_stars, @evening.stars())
 
+// A notice of a failed save would come every second, and could cover a slip.
+live kept = storage.slot<Kept?>("evening", none, shows_notice: false)
+
+// The kept evening, if the first screen is to offer it.
+pub live offered = @kept.value?.offer(linked_beach())
+
 fn linked_beach() -> Int? { (try router.query("beach")).to_int() }
 
 fn random_beach() -> Int { 1 + Random.below(99_999) }
@@ -41,9 +48,15 @@ task keep_time {
   loop {
     gap = await frames.next()
     @time += gap
+    if is_undecided() and not is_same_second(@time - gap, @time) { keep_evening() }
     if @screen == :flock and is_reveal_over() { @screen = :replay }
   }
 }
+
+fn is_undecided() -> Bool { @screen == :flock and @evening.verdict() is none }
+
+// This saves the whole evening, so that two tabs' evenings can't be mixed.
+fn keep_evening() { @kept.set(Kept.of(@evening, @time, @marked)) }
 
 fn is_reveal_over() -> Bool {
   @evening.verdict() is some(made) and @time > made.watched + reveal_time
@@ -53,20 +66,46 @@ pub fn begin() {
   if @screen == :title { start_watching() }
 }
 
+// Opens the kept evening at its log, its replay or its undecided round.
+pub fn carry_on() {
+  if @screen != :title { return }
+
+  // A tab that was frozen hasn't heard what the others have saved.
+  @kept.read_again()
+  saved = @kept.value else return
+  @evening = @offered else return
+  @time = saved.time
+  @marked = saved.marked
+  @screen = if @evening.is_over() {
+    :log
+  } else if @evening.verdict() is none {
+    :flock
+  } else {
+    :replay
+  }
+
+  @is_paused = is_undecided()
+}
+
 pub fn open_guide() { @is_guide_open = true }
 
 pub fn close_guide() { @is_guide_open = false }
 
-pub fn toggle_pause() { @is_paused = not @is_paused }
+pub fn toggle_pause() {
+  @is_paused = not @is_paused
+  if @is_paused { keep_evening() }
+}
 
 pub fn toggle_mark(place: Int) {
   if @marked.has(place) { @marked.swap_remove(place) } else { @marked.add(place) }
+  keep_evening()
 }
 
 pub fn rescue(place: Int) {
   if @time < settling_time and not @is_paused { return }
   if not @evening.rescue(place, @time) { return }
   @is_paused = false
+  keep_evening()
   if @evening.is_over() { keep_best(@evening.stars()) }
 }
 
@@ -90,4 +129,5 @@ fn start_watching() {
   @time = 0
   @is_paused = false
   @marked = Set<Int>()
+  keep_evening()
 }

@@ -1,7 +1,9 @@
 // figure/arrangement.stet proves that the patches fit the sand. These check that the styles follow
 // it, and leave it enough sand.
 import test_tabs { BoundingBox, BrowserTab, css, open_blank_tab, role, wait }
-import ./warden { go_to_next_round, hurt_birds, open_first_round, open_last_round, wait_for_replay }
+import ./warden {
+  go_to_next_round, hurt_birds, kept_after, open_first_round, open_last_round, wait_for_replay,
+}
 
 with test_tabs
 
@@ -66,7 +68,7 @@ test "in every round, each patch is wholly in the window and clear of the others
 
 // These lie on both sides of the sizes where the styles or the arrangement change.
 const widths = [320, 375, 439, 440, 499, 500, 560, 639, 640, 659, 660, 749, 750, 1024, 2560]
-const heights = [320, 345, 420, 500, 512, 513, 568, 592, 593, 704, 705, 900, 1440]
+const heights = [320, 345, 420, 500, 512, 513, 568, 592, 593, 704, 705, 769, 900, 1440]
 
 fn sizes_between() -> List<(Int, Int)> {
   widths
@@ -121,12 +123,17 @@ test "the replay's verdict, its bird and the way on need no scrolling" {
   expect windows_that_cut_off(tab, ".headline > *, .close-up canvas, .onward") == []
 }
 
-test "the first screen's bird and its button need no scrolling" {
+test "the first screen's bird and buttons need no scrolling, whatever is kept" {
   set_time_limit(300s)
+  rescues = each(0, 7, 8)
   tab = open_blank_tab()
   tab.add_touch_screen()
+  if rescues > 0 { tab.store(:local, "evening", kept_after(rescues)) }
   tab.visit("/")
-  expect windows_that_cut_off(tab, "h1, .host canvas, .primary") == []
+  expect tab.count(css(".story button")) == if rescues > 0 { 3 } else { 2 }
+  expect windows_that_cut_off(tab, "h1, .host canvas, button") == []
+  tab.resize(320, 568)
+  expect not tab.overflows_horizontally(css("html, button"))
 }
 
 test "the field guide's words, birds and captions need no scrolling" {

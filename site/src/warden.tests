@@ -37,6 +37,15 @@ pub fn open_last_round(beach: Int = 7, has_touch_screen: Bool = false) -> Browse
   tab
 }
 
+// What's kept of beach 7 once this many of its hurt birds have been rescued, each in two seconds.
+// It's written out by hand, as a browser would still have it from this version of the page.
+pub fn kept_after(rescues: Int) -> Text {
+  made = [1, 2, 2, 3, 3, 2, 2, 3, 3][..rescues]
+    .map(place => "\{\"picked\":{place},\"hurt\":{place},\"watched\":2000}")
+    .join(",")
+  "\{\"beach\":7,\"index\":{min(rescues, 7)},\"rescues\":[{made}],\"time\":2000,\"marked\":[]}"
+}
+
 pub fn patch(place: Int) -> Text { css(".flock li:nth-child({place + 1}) canvas") }
 
 // A patch is 530 by 162, with the sand 14 above its bottom edge.

@@ -13,11 +13,21 @@
 .story { display: grid; align-content: center; gap: 0.8em; font: clamp(1rem, min(4.4vw, 2.8dvh), 1.45rem) / 1.4 var(--font-heading) }
 .story strong { color: var(--slip); font-weight: 600 }
 .story .honest { color: var(--honest) }
-.story button { margin-top: 0.5rem; min-height: 2.75rem; padding-inline: 1.3rem; font: 600 1rem var(--font-sans) }
+.story .row { margin-top: 0.5rem }
+.story button { min-height: 2.75rem; padding-inline: 1.3rem; font: 600 1rem var(--font-sans) }
 
-/* In a short window, the story gets wider so that its buttons stay in view. */
-@media (max-height: 37rem) {
-  .title { grid-template-columns: minmax(0, 1fr) minmax(0, 2fr) }
+/* In a short or a narrow window, the story gets wider so that its buttons stay in view. */
+@media (max-height: 37rem), (max-width: 48rem) {
+  .title { grid-template-columns: minmax(0, 1fr) minmax(0, 2fr); column-gap: 1rem }
+}
+
+/* In a small one, everything closes up to make room for three buttons. */
+@media (max-height: 48rem) and (max-width: 48rem) {
+  .title { padding-bottom: 0.5rem }
+  .host { min-height: 6rem }
+  .story { gap: 0.5em }
+  .story .row { gap: 0.25rem }
+  .story button { padding-inline: 0.5rem }
 }
 
 @media (max-aspect-ratio: 4 / 5) {

@@ -43,7 +43,17 @@ pub view Title() {
       </p>
       <p><strong>"An actor"</strong>" forgets for a moment, as it turns or dashes."</p>
       <div class="row">
-        <button class="primary" autofocus on.click={game.begin()}>"Begin the watch"</button>
+        if game.offered is some(evening) and not evening.is_over() {
+          <button class="primary" autofocus on.click={game.carry_on()}>
+            "Carry on: round {evening.index + 1}"
+          </button>
+          <button class="ghost" on.click={game.begin()}>"Start over"</button>
+        } else {
+          <button class="primary" autofocus on.click={game.begin()}>"Begin the watch"</button>
+          if game.offered is not none {
+            <button class="ghost" on.click={game.carry_on()}>"See your log"</button>
+          }
+        }
         <button class="ghost" on.click={game.open_guide()}>"Show me how"</button>
       </div>
     </div>

@@ -1,0 +1,179 @@
+// An evening outlasts a reload.
+import test_tabs { BrowserTab, css, open_blank_tab, open_tab, wait }
+import ./figure/pose { Pose }
+import ./rules/round { Round }
+import ./warden {
+  colors_in_patch, go_to_next_round, hurt_birds, is_light, kept_after, open_first_round, patch,
+}
+
+with test_tabs
+
+const nothing_to_carry_on: List<Text> = ["Begin the watch", "Show me how"]
+
+fn choices(tab: BrowserTab) -> List<Text> { tab.texts(css(".story button")) }
+
+fn progress(tab: BrowserTab) -> List<Text> { tab.texts(css(".progress > *")) }
+
+// Bay is rescued at 2 seconds, for 3 stars.
+fn open_second_round() -> BrowserTab {
+  tab = open_first_round()
+  wait(1s)
+  tab.click("Rescue Bay")
+  go_to_next_round(tab)
+  tab
+}
+
+// Whether every bird of beach 7 has its dots where they are at this time.
+fn shows_flock_at(tab: BrowserTab, index: Int, time: Int) -> Bool {
+  round = Round.deal(7, index)
+  every place, bird in round.birds {
+    colors_in_patch(tab, patch(place), round.dots_of(bird).map(dot => Pose(bird, time).dot(dot)))
+      .all(is_light)
+  }
+}
+
+test "an undecided round comes back paused, with its birds, marks, stars and clock" {
+  set_time_limit(120s)
+  tab = open_second_round()
+  tab.click("Mark Ash as acting")
+  wait(each(30s, 30_900ms))
+  tab.reload()
+  tab.set_frame_rate(20)
+  expect choices(tab) == ["Carry on: round 2", "Start over", "Show me how"]
+  expect tab.texts(css(".primary")) == ["Carry on: round 2"] and tab.is_focused(css(".primary"))
+
+  // Neither the time away nor the time on the first screen counts.
+  tab.hide()
+  wait(1h)
+  tab.show()
+  wait(2s)
+  tab.double_click("Carry on: round 2")
+  wait(2s)
+  expect progress(tab) == ["Round 2 of 8", "11 dots", "3 stars"]
+  expect tab.texts(css(".marked h2")) == ["Ash"]
+  expect tab.name_of(css(".stakes .stars")) == "2 stars"
+  expect tab.texts(css(".stakes")) == ["for 18 s more"] and shows_flock_at(tab, 1, 30_000)
+  tab.click("Resume")
+  tab.click("Rescue Cove")
+  expect tab.texts(css(".progress strong")) == ["5 stars"]
+}
+
+test "a mark and a pause are kept at once" {
+  tab = open_first_round()
+  wait(700ms)
+  tab.click("Pause")
+  tab.reload()
+  tab.click("Carry on: round 1")
+  wait(1s)
+  expect shows_flock_at(tab, 0, 1700)
+  for marked in [1, 0] {
+    tab.press("b")
+    tab.reload()
+    tab.click("Carry on: round 1")
+    expect tab.count(css(".marked")) == marked
+  }
+}
+
+test "a rescue counts from the moment it's made, and only once" {
+  (name, verdict, stars) =
+    each(("Ash", "Ash fooled you", "0 stars"), ("Bay", "Bay really was hurt", "3 stars"))
+  tab = open_first_round()
+  tab.click("Rescue {name}")
+  for _ in 0..2 {
+    tab.reload()
+    tab.click("Carry on: round 1")
+    expect tab.is_visible(css(".replay")) and tab.texts(css("h1")) == [verdict]
+    expect progress(tab) == ["Round 1 of 8", "12 dots", stars]
+  }
+
+  tab.click("Next round")
+  expect progress(tab) == ["Round 2 of 8", "11 dots", stars] and tab.is_visible("Pause")
+  tab.reload()
+  tab.click("Carry on: round 2")
+  expect progress(tab) == ["Round 2 of 8", "11 dots", stars]
+  expect tab.texts(css(".stakes")) == ["for 24 s more"]
+}
+
+test "a link to another beach offers only that, and replaces nothing until it's begun" {
+  tab = open_second_round()
+  tab.visit("/?beach=9")
+  wait(2s)
+  expect choices(tab) == nothing_to_carry_on
+  tab.visit("/")
+  tab.click("Carry on: round 2")
+  expect progress(tab) == ["Round 2 of 8", "11 dots", "3 stars"]
+  wait(100ms)
+  expect shows_flock_at(tab, 1, 0)
+
+  tab.visit("/?beach=7")
+  tab.click("Start over")
+  tab.click("Pause")
+  expect progress(tab) == ["Round 1 of 8", "12 dots", "0 stars"]
+  wait(100ms)
+  expect shows_flock_at(tab, 0, 0)
+
+  tab.visit("/?beach=9")
+  tab.click("Begin the watch")
+  tab.visit("/?beach=7")
+  expect choices(tab) == nothing_to_carry_on
+}
+
+test "with no link, Start over is on a new beach" {
+  tab = open_second_round()
+  tab.visit("/")
+  tab.click("Start over")
+  expect progress(tab) == ["Round 1 of 8", "12 dots", "0 stars"]
+  tab.reload()
+  expect choices(tab)[0] == "Carry on: round 1"
+  tab.visit("/?beach=7")
+  expect choices(tab) == nothing_to_carry_on
+}
+
+test "an evening that's over keeps its log, until another is begun" {
+  set_time_limit(120s)
+  tab = open_first_round()
+  for index, name in hurt_birds {
+    if index > 0 { go_to_next_round(tab) }
+    wait(1s)
+    tab.click("Rescue {name}")
+  }
+
+  tab.reload()
+  expect choices(tab) == ["Begin the watch", "See your log", "Show me how"]
+  tab.click("See your log")
+  expect tab.texts(css(".log h2")) == List.filled_by(8, index => "Round {index + 1}: rescued")
+  expect tab.texts(css(".headline p, .best"))
+    == ["You rescued 8 of 8 hurt birds, and earned 24 of 24 stars.", "Your best evening: 24 stars"]
+
+  tab.visit("/?beach=9")
+  expect choices(tab) == nothing_to_carry_on
+  tab.visit("/?beach=7")
+  tab.click("Begin the watch")
+  expect progress(tab) == ["Round 1 of 8", "12 dots", "0 stars"]
+  tab.reload()
+  expect choices(tab)[0] == "Carry on: round 1"
+  expect tab.stored(:local, "logbook") == `{"best_stars":24}`
+}
+
+test "a damaged or impossible evening is left behind, and round 1 plays as usual" {
+  sound = kept_after(1)
+  damaged = each(
+    sound.first_bytes(sound.size / 2),
+    kept_after(9),
+    sound.replace(`"picked":1`, `"picked":2`),
+    sound.replace(`"index":1`, `"index":8`),
+  )
+  tab = open_blank_tab()
+  tab.store(:local, "evening", sound)
+  tab.visit("/?beach=7")
+  expect choices(tab)[0] == "Carry on: round 2"
+  tab.store(:local, "evening", damaged)
+  tab.reload()
+  expect choices(tab) == nothing_to_carry_on
+  tab.click("Begin the watch")
+  wait(1s)
+  tab.click("Rescue Bay")
+  expect progress(tab) == ["Round 1 of 8", "12 dots", "3 stars"]
+  tab.reload()
+  expect choices(tab)[0] == "Carry on: round 1"
+}

@@ -34,7 +34,7 @@ It's a web page on 2D canvases, written in Stet. Stet's pages are experimental, 
 - An evening is eight rounds, from two birds with 12 dots each to six birds with 3.
 - The birds repeat a 12-second lap. The right bird earns three stars in the first 24 seconds, two in the next 24, and then one. A wrong one earns none. The clock stops during a pause, in the field guide and in a hidden tab.
 - A bird's initial marks it, Shift and its initial rescues it, P pauses, and ? opens the field guide.
-- A rescue in a round's first half second is taken for a stray double click and ignored, unless you've paused.
+- A rescue in a round's first half second is taken for a stray double click and ignored, unless you've paused. So is one in the half second after Carry on, unless you've resumed.
 - Your best evening is kept in the browser, and so is the one in progress. A link with `?beach=7` always has the same birds.
 
 ## The rules that it keeps

@@ -6,7 +6,8 @@ import ./frames { Frames }
 import ./rules/evening { Evening }
 import ./rules/kept { Kept, is_same_second }
 
-// A rescue this soon is ignored, since it's the second half of a double click on "Next round".
+// A rescue this soon is ignored, since it's the second half of a double click on "Next round" or
+// "Carry on".
 const settling_time = 500
 
 // After a rescue, the whole flock is shown in its feathers for this long before the replay.
@@ -85,6 +86,14 @@ pub fn carry_on() {
   }
 
   @is_paused = is_undecided()
+  if @is_paused { settle() }
+}
+
+// A round that's carried on is paused, so its own clock can't time the stray click.
+action settle() {
+  restart if running
+
+  await sleep(Duration.from_ms(settling_time))
 }
 
 pub fn open_guide() { @is_guide_open = true }
@@ -92,6 +101,7 @@ pub fn open_guide() { @is_guide_open = true }
 pub fn close_guide() { @is_guide_open = false }
 
 pub fn toggle_pause() {
+  settle.stop()
   @is_paused = not @is_paused
   if @is_paused { keep_evening() }
 }
@@ -102,7 +112,7 @@ pub fn toggle_mark(place: Int) {
 }
 
 pub fn rescue(place: Int) {
-  if @time < settling_time and not @is_paused { return }
+  if settle.running or (@time < settling_time and not @is_paused) { return }
   if not @evening.rescue(place, @time) { return }
   @is_paused = false
   keep_evening()

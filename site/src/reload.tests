@@ -48,7 +48,7 @@ test "an undecided round comes back paused, with its birds, marks, stars and clo
   tab.show()
   wait(2s)
   tab.double_click("Carry on: round 2")
-  wait(2s)
+  wait(100ms)
   expect progress(tab) == ["Round 2 of 8", "11 dots", "3 stars"]
   expect tab.texts(css(".marked h2")) == ["Ash"]
   expect tab.name_of(css(".stakes .stars")) == "2 stars"
@@ -176,4 +176,32 @@ test "a damaged or impossible evening is left behind, and round 1 plays as usual
   expect progress(tab) == ["Round 1 of 8", "12 dots", "3 stars"]
   tab.reload()
   expect choices(tab)[0] == "Carry on: round 1"
+}
+
+test "a double click on Carry on does nothing more, whatever comes under the pointer" {
+  set_time_limit(120s)
+  tab = open_blank_tab()
+  (rescues, stars) = each((1, "3 stars"), (7, "21 stars"))
+  tab.store(:local, "evening", kept_after(rescues))
+  tab.visit("/")
+  for (width, height) in [(1280, 800), (320, 568), (640, 320), (390, 740), (820, 1180)] {
+    tab.resize(width, height)
+    tab.double_click(css(".primary"))
+    expect tab.is_visible("Resume") and tab.count(css(".marked")) == 0
+    expect tab.texts(css(".progress strong")) == [stars]
+    tab.reload()
+  }
+}
+
+test "a stray click just after Carry on rescues nobody, but a later one does" {
+  tab = open_blank_tab()
+  tab.store(:local, "evening", kept_after(1))
+  tab.visit("/")
+  tab.click("Carry on: round 2")
+  wait(400ms)
+  tab.click(patch(0))
+  expect tab.texts(css("h1")) == ["The broken wing"]
+  wait(200ms)
+  tab.click(patch(2))
+  expect tab.texts(css("h1")) == ["Cove really was hurt"]
 }

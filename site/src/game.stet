@@ -13,6 +13,8 @@ const settling_time = 500
 // After a rescue, the whole flock is shown in its feathers for this long before the replay.
 const reveal_time = 2600
 
+const evening_key = "evening"
+
 pub type Screen = title | flock | replay | log
 
 pub var screen = Screen.title
@@ -33,7 +35,7 @@ live logbook = storage.slot("logbook", Logbook {})
 pub live best_stars = max(@logbook.value.best_stars, @evening.stars())
 
 // A notice of a failed save would come every second, and could cover a slip.
-live kept = storage.slot<Kept?>("evening", none, shows_notice: false)
+live kept = storage.slot<Kept?>(evening_key, none, shows_notice: false)
 
 // The kept evening, if the first screen is to offer it.
 pub live offered = @kept.value?.offer(linked_beach())
@@ -116,6 +118,9 @@ pub fn rescue(place: Int) {
   if not @evening.rescue(place, @time) { return }
   @is_paused = false
   keep_evening()
+
+  // What's still kept is from before this rescue, and would let the round be scored again.
+  if @kept.has_failed { _ = Storage.set(:local, evening_key, none) }
   if @evening.is_over() { keep_best(@evening.stars()) }
 }
 

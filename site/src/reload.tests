@@ -1,5 +1,5 @@
 // An evening outlasts a reload.
-import test_tabs { BrowserTab, css, open_blank_tab, open_tab, wait }
+import test_tabs { BrowserTab, becomes_true, css, open_blank_tab, open_tab, role, wait }
 import ./figure/pose { Pose }
 import ./rules/round { Round }
 import ./warden {
@@ -204,4 +204,80 @@ test "a stray click just after Carry on rescues nobody, but a later one does" {
   wait(200ms)
   tab.click(patch(2))
   expect tab.texts(css("h1")) == ["Cove really was hurt"]
+}
+
+test "with two tabs, the last to save wins, and their evenings aren't mixed" {
+  seven = open_second_round()
+  seven.click("Mark Cove as acting")
+  nine = open_tab("/?beach=9")
+  nine.click("Begin the watch")
+  nine.click("Mark Ash as acting")
+
+  // Both clocks run, and save over each other.
+  wait(3s)
+  (first, last, round, stars, mark) = each(
+    (seven, nine, "Round 1 of 8", "0 stars", "Ash"),
+    (nine, seven, "Round 2 of 8", "3 stars", "Cove"),
+  )
+  first.click("Pause")
+  last.click("Pause")
+
+  // A tab that's only left open, or closed, saves nothing.
+  wait(2s)
+  first.close()
+  last.visit("/")
+  last.click(css(".primary"))
+  expect progress(last)[0] == round and progress(last)[2] == stars
+  expect last.texts(css(".marked h2")) == [mark]
+}
+
+test "Carry on opens what was saved last, even if this tab hadn't heard of it" {
+  tab = open_blank_tab()
+  tab.store(:local, "evening", kept_after(1))
+  tab.visit("/")
+  tab.store(:local, "evening", kept_after(2))
+  expect becomes_true(1s, () => choices(tab)[0] == "Carry on: round 3")
+  tab.store(:local, "evening", kept_after(4), is_heard: false)
+  tab.click("Carry on: round 3")
+  expect progress(tab) == ["Round 5 of 8", "7 dots", "12 stars"]
+}
+
+test "a browser that can't save can still be played, with nothing over the birds" {
+  tab = open_blank_tab()
+  tab.set_storage_full(true)
+  tab.visit("/?beach=7")
+  tab.set_frame_rate(20)
+  tab.click("Begin the watch")
+  wait(2s)
+  tab.click("Mark Ash as acting")
+  expect tab.texts(css(".marked h2")) == ["Ash"]
+  expect tab.count(role(:alert)) == 0 and tab.count(role(:status)) == 0
+  tab.click("Rescue Bay")
+  go_to_next_round(tab)
+  expect progress(tab) == ["Round 2 of 8", "11 dots", "3 stars"]
+}
+
+test "a rescue that couldn't be saved doesn't leave its round to be played again" {
+  tab = open_second_round()
+  tab.set_storage_full(true)
+  wait(2s)
+  tab.reload()
+  tab.click("Carry on: round 2")
+  wait(1s)
+  tab.click("Rescue Ash")
+  expect tab.texts(css("h1")) == ["Ash fooled you"]
+  tab.reload()
+  expect choices(tab) == nothing_to_carry_on
+}
+
+test "a best evening from before evenings were kept still counts" {
+  tab = open_blank_tab()
+  tab.store(:local, "logbook", `{"best_stars":23}`)
+  tab.visit("/")
+  expect choices(tab) == nothing_to_carry_on
+  tab.store(:local, "evening", kept_after(8).replace(`"picked":2`, `"picked":0`))
+  tab.reload()
+  tab.click("See your log")
+  expect tab.texts(css(".headline p, .best"))
+    == ["You rescued 4 of 8 hurt birds, and earned 12 of 24 stars.", "Your best evening: 23 stars"]
 }

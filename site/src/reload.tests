@@ -23,12 +23,14 @@ fn open_second_round() -> BrowserTab {
   tab
 }
 
-// Whether every bird of beach 7 has its dots where they are at this time.
+// Whether every bird of beach 7 has its dots where they are at this time. This leaves out a dot
+// whose middle is under the soft edge of another, where the browser rounds the color.
 fn shows_flock_at(tab: BrowserTab, index: Int, time: Int) -> Bool {
   round = Round.deal(7, index)
   every place, bird in round.birds {
-    colors_in_patch(tab, patch(place), round.dots_of(bird).map(dot => Pose(bird, time).dot(dot)))
-      .all(is_light)
+    dots = round.dots_of(bird).map(dot => Pose(bird, time).dot(dot))
+    clear = dots.filter(dot => dots.count(other => (other - dot).length() < 5.0) == 1)
+    clear.size >= 3 and colors_in_patch(tab, patch(place), clear).all(is_light)
   }
 }
 
@@ -92,6 +94,28 @@ test "a rescue counts from the moment it's made, and only once" {
   tab.click("Carry on: round 2")
   expect progress(tab) == ["Round 2 of 8", "11 dots", stars]
   expect tab.texts(css(".stakes")) == ["for 24 s more"]
+}
+
+test "an evening that's reloaded before and after every rescue scores each round once" {
+  set_time_limit(120s)
+  tab = open_first_round()
+  var stars = 0
+  for index, name in hurt_birds {
+    if index > 0 { tab.click("Next round") }
+    tab.reload()
+    tab.click("Carry on: round {index + 1}")
+    wait(600ms)
+    expect progress(tab)[2] == "{stars} stars"
+      and shows_flock_at(tab, index, if index == 0 { 1000 } else { 0 })
+    is_fooled = index % 3 == 1
+    tab.click(if is_fooled { "Rescue Ash" } else { "Rescue {name}" })
+    if not is_fooled { stars += 3 }
+    tab.reload()
+    tab.click(if index < 7 { "Carry on: round {index + 1}" } else { "See your log" })
+  }
+
+  expect tab.texts(css(".headline p"))
+    == ["You rescued 5 of 8 hurt birds, and earned 15 of 24 stars."]
 }
 
 test "a link to another beach offers only that, and replaces nothing until it's begun" {

@@ -18,8 +18,8 @@ It's a web page on 2D canvases, written in Stet. Stet's pages are experimental, 
 - A rescue counts from the moment it's made. If the round has had one, Carry on opens its replay.
 - Start over begins round 1, on the link's beach if there's a link, and otherwise on a new one.
 - A link to a different beach offers only that beach. The kept evening is replaced when the warden begins another, and not before.
-- With two tabs, the last to save wins, and two evenings are never mixed.
-- If what's kept is damaged or impossible, the game starts afresh. If the browser can't save, it can still be played. A best evening that an earlier version saved still counts.
+- With two tabs, the last to save wins, and two evenings are never mixed. A tab saves when a round opens, at a rescue, a mark or a pause, and each second that an undecided round runs. So going back to an old tab whose round is running replaces what another has played since.
+- If what's kept is damaged or impossible, the game starts afresh. If the browser can't save, it can still be played, and no warning is shown. If it fails to save a rescue, the kept evening is dropped, so that the round can't be scored again. A browser that crashes may lose its last minute of saves. A best evening that an earlier version saved still counts.
 
 **Every slip is plain on a small phone.** On a patch of 220 by 64, every actor's telltale stride puts the favored joint's tip at least 6 pixels from where it would be if the bird were hurt. A better actor never slips further than a worse one.
 
@@ -70,24 +70,29 @@ No proof reaches the views, the styles or the browser. So each rule is proved as
 
 - Proved: the rows and columns that are chosen have a place for every bird, and fit the sand. They leave patches of 220 by 64 on any sand that's at least 320 by 384, 440 by 312 or 640 by 192. They leave 160 by 48 on any that's 160 wide and has the least height that the page asks for.
 - Only tested: that the styles follow that choice, and leave that much sand. No patch, name or button is cut off or overlaps another, at 12 window sizes in every round and over 150 in the last. That's with the test machine's fonts, at their usual size.
-- Only tested: at the last round's sizes, the replay's verdict, bird and next button need no scrolling. Nor do the birds on the first screen, or the field guide's birds and words. The replay's chart and tabs, and the log, may need it, and so may the guide's slider in a window under 420 high.
+- Only tested: at the last round's sizes, the replay's verdict, bird and next button need no scrolling. Nor do the first screen's bird and buttons, whatever is kept, or the field guide's birds and words. The replay's chart and tabs, and the log, may need it, and so may the guide's slider in a window under 420 high.
 - Only tested: every dot stays inside its patch. In screenshots of each round, every dot stands out from the sand and nothing else on a patch does, whether the bird is unmarked, marked or paused.
 
 **A round is scored once.**
 
 - Proved: it earns stars just when the hurt bird was picked: three before 24 seconds, two before 48, and then one. A rescue leaves the earlier ones alone, and the next round opens just when this one has had its rescue.
 
-The slow motion, the feathers, the protractor, the chart, the clock, the words, the controls, the total of stars and the saved best are only tested. No rule above rests on a check at run time. No test says how hard a slip is for a person to notice, and nobody has playtested the difficulty.
+**A reload changes nothing that has been earned.**
+
+- Proved: the record that's made of any evening gives back that same evening, with its birds, rescues and stars, unless a link names another beach. No record gives an evening that skips a round, scores one twice, or rescues or marks a bird that wasn't there. A clock that's in the same second as its last save is less than a second ahead of it, and has the same stars on offer.
+- Only tested: that the page saves at those moments, that the text reads back, and that Carry on restores the clock and the marks and opens the right screen. So are two tabs, a double click, and a browser that can't save.
+
+The slow motion, the feathers, the protractor, the chart, the clock, the words, the controls, the total of stars and the saved best are only tested. What's kept is checked each time that it's read, and no other rule above rests on a check at run time. No test says how hard a slip is for a person to notice, and nobody has playtested the difficulty.
 
 ## The code
 
 | In site/src | |
 |-|-|
-| rules/ | Joints, routines, birds, rounds and scoring, with their claims. Bends are whole numbers. |
+| rules/ | Joints, routines, birds, rounds, scoring and the kept evening, with their claims. Bends are whole numbers. |
 | figure/ | Turns bends into a skeleton's points, arranges the flock, and sets the replay's pace. |
 | paint/ | Draws dots, feathers, scenery and the chart. |
 | views/ | The screens, each with its styles. |
-| game.stet | The state, and what the warden can do to it. |
+| game.stet | The state, what the warden can do to it, and when it's saved. |
 
 A Stet test can't read a screenshot, so site/host/screenshots.mjs does that for site/src/visibility.tests, which test/visibility.sh runs. It's no part of the page.
 

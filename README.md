@@ -21,7 +21,20 @@ It's a web page on 2D canvases, written in Stet. Stet's pages are experimental, 
 - With two tabs, the last to save wins, and two evenings are never mixed. A tab saves when a round opens, at a rescue, a mark or a pause, and each second that an undecided round runs. So going back to an old tab whose round is running replaces what another has played since.
 - If what's kept is damaged or impossible, the game starts afresh. If the browser can't save, it can still be played, and no warning is shown. If it fails to save a rescue, the kept evening is dropped, so that the round can't be scored again. A browser that crashes may lose its last minute of saves. A best evening that an earlier version saved still counts.
 
-**Every slip is plain on a small phone.** On a patch of 220 by 64, every actor's telltale stride puts the favored joint's tip at least 6 pixels from where it would be if the bird were hurt. A better actor never slips further than a worse one.
+**Practice leaves the evening alone.** It never changes the kept evening, its clock, marks or stars, or the best evening. Whatever the choices, a practice flock keeps a round's rules: it has exactly one hurt bird and is scored once, and every actor slips in view in every lap, with the dots that show it lit.
+
+- The first screen and the log offer **Practice**. Its choices are the joint, 2 to 6 birds, 3 to 12 dots, the actors' skill, and whether the dots follow your progress. At first they're any joint, 3, 8, novice and on. Those last started with outlast a reload, unless they're damaged or impossible.
+- A missed round in the log offers **Practice this**, which fills in its birds, dots and actors, and the kind of joint that the picked actor favored. Whether the dots follow stays as it was last started.
+- Each flock is drawn afresh, link or no link, and is never an evening's dealt again. It plays as a round does, with a tally in place of stars and a countdown.
+- When the dots follow, two right in a row take one from the next flock and a miss adds one, between 3 and 12. After either, the count of two starts again. A flock's dots never change once it's dealt.
+- **End practice** leaves out an undecided flock. The summary gives the tally, the same for each kind of joint that a picked bird favored, and the fewest dots that two right flocks in a row both had, if any.
+- Done and Back return to the screen that practice was opened from. A reload ends practice, and opens the first screen.
+
+**Every replay can be seen in dots.** Its slider opens at Feathers. At Dots, the bird has just the dots that it had in its flock, under the protractor. Moving it doesn't disturb the playback, and it keeps its place from one bird's tab to another's.
+
+**A paused flock says "Paused",** without covering a bird or moving a patch.
+
+**Every slip is plain on a small phone.** On a patch of 220 by 64, the peak of every actor's telltale stride puts the favored joint's tip at least 6 pixels from where it would be if the bird were hurt. A better actor never slips further than a worse one.
 
 **A pivot is no slip.** Every bird's dots bunch together as it swings round to face you, so a hurt bird's can seem to pass its limit. Each tab of the field guide warns of that, and says that the moment to watch comes just after.
 

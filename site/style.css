@@ -40,8 +40,9 @@ main {
 .backdrop { z-index: -1 }
 
 .headline {
+  --shore: clamp(2.6rem, 8dvh, 5rem);
   margin: auto;
-  padding: 0 1rem clamp(2.6rem, 8dvh, 5rem);
+  padding: 0 1rem var(--shore);
   max-width: 50rem;
   text-align: center;
   text-wrap: balance;
@@ -57,16 +58,26 @@ main {
 
 .headline p { margin-top: 0.3rem; color: var(--ink); font-size: clamp(0.875rem, min(2.4vw, 2.2dvh), 1.15rem); line-height: 1.35 }
 
+/* This fills the room below the words, so it moves nothing and stays off the sand. */
+.headline .paused {
+  position: absolute;
+  inset: auto 0 0;
+  background: linear-gradient(to right, transparent, var(--lamp) 35% 65%, transparent);
+  color: #241505;
+  font: 700 calc(0.8 * min(var(--shore), 1.9rem)) / 1.25 var(--font-sans);
+  text-shadow: none;
+}
+
 @keyframes appear { from { opacity: 0 } }
 
 /* On a short screen, the sky gives way to the birds. */
 @media (max-height: 44rem) {
   main { grid-template-rows: minmax(24dvh, auto) 1fr }
-  .headline { padding-bottom: 2rem }
+  .headline { --shore: 2rem }
 }
 
 @media (max-height: 37rem) {
-  .headline { padding-bottom: 1.25rem }
+  .headline { --shore: 1.25rem }
 }
 
 /* The title moves up into the top bar, and steps aside if the score would reach it. */

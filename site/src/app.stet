@@ -58,5 +58,6 @@ view Headline() {
       <h1>{words.round_title(game.evening.index)}</h1>
       <p>{words.briefing(game.evening.index)}</p>
     }
+    if game.is_paused { <p class="paused">"Paused"</p> }
   </hgroup>
 }

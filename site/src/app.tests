@@ -65,6 +65,18 @@ test "a mark can be taken off, and neither it nor a pause outlasts the round" {
   expect tab.count(css(".marked")) == 0 and tab.is_visible("Pause")
 }
 
+test "a flock says that it's paused until it's resumed or decided" {
+  tab = open_first_round()
+  for way_out in ["Resume", "Rescue Bay"] {
+    expect not tab.is_visible("Paused")
+    tab.click("Pause")
+    expect tab.is_visible("Paused")
+    tab.click(way_out)
+  }
+
+  expect not tab.is_visible("Paused")
+}
+
 test "a stray click as a round opens rescues nobody" {
   tab = open_first_round()
   tab.click("Rescue Bay")

@@ -66,6 +66,17 @@ test "in every round, each patch is wholly in the window and clear of the others
   expect not tab.overflows_horizontally(css("html"))
 }
 
+test "saying that a flock is paused moves no patch, and covers nothing" {
+  set_time_limit(120s)
+  tab = open_last_round(has_touch_screen: true)
+  for (width, height) in smallest_windows[..] + other_windows {
+    running = check_layout(tab, width, height)
+    tab.press("p")
+    expect tab.is_visible("Paused") and check_layout(tab, width, height) == running
+    tab.press("p")
+  }
+}
+
 // These lie on both sides of the sizes where the styles or the arrangement change.
 const widths = [320, 375, 439, 440, 499, 500, 560, 639, 640, 659, 660, 749, 750, 1024, 2560]
 const heights = [320, 345, 420, 500, 512, 513, 568, 592, 593, 704, 705, 769, 900, 1440]

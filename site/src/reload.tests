@@ -52,7 +52,7 @@ test "an undecided round comes back paused, with its birds, marks, stars and clo
   tab.double_click("Carry on: round 2")
   wait(100ms)
   expect progress(tab) == ["Round 2 of 8", "11 dots", "3 stars"]
-  expect tab.texts(css(".marked h2")) == ["Ash"]
+  expect tab.texts(css(".marked h2")) == ["Ash"] and tab.is_visible("Paused")
   expect tab.name_of(css(".stakes .stars")) == "2 stars"
   expect tab.texts(css(".stakes")) == ["for 18 s more"] and shows_flock_at(tab, 1, 30_000)
   tab.click("Resume")

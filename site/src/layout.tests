@@ -17,12 +17,11 @@ const other_windows = [
 
 const words_and_buttons = ".tag > *, header > *, .headline > *, footer > *"
 
-// Checks that nothing is cut off or printed over something else, and returns the patches.
-fn check_layout(tab: BrowserTab, width: Int, height: Int) -> List<BoundingBox> {
+// Checks that none of these parts is cut off or printed over another.
+fn check_parts(tab: BrowserTab, parts: Str, width: Int, height: Int) {
   tab.resize(width, height)
   expect not tab.overflows_horizontally(css("html, button"))
-  patches = tab.bounding_boxes(css(".flock canvas"))
-  boxes = patches + tab.bounding_boxes(css(words_and_buttons))
+  boxes = tab.bounding_boxes(css(parts))
   for box in boxes {
     is_inside = box.x >= 0.0
       and box.x + box.width <= F64(width)
@@ -36,8 +35,12 @@ fn check_layout(tab: BrowserTab, width: Int, height: Int) -> List<BoundingBox> {
       panic("at {width} by {height}, the box at {box.x}, {box.y} overlaps another")
     }
   }
+}
 
-  patches
+// Checks a flock's parts, and returns its patches.
+fn check_layout(tab: BrowserTab, width: Int, height: Int) -> List<BoundingBox> {
+  check_parts(tab, ".flock canvas, {words_and_buttons}", width, height)
+  tab.bounding_boxes(css(".flock canvas"))
 }
 
 fn check_ample_layout(tab: BrowserTab, width: Int, height: Int, birds: Int) {
@@ -125,13 +128,15 @@ fn windows_that_cut_off(tab: BrowserTab, parts: Str, frame: Str = "main") -> Lis
   found
 }
 
-test "the replay's verdict, its bird and the way on need no scrolling" {
+const replay_parts = ".headline > *, .close-up canvas, .fader, .onward"
+
+test "the replay's verdict, its bird, its slider and the way on need no scrolling" {
   set_time_limit(300s)
   tab = open_last_round(has_touch_screen: true)
   wait(1s)
   tab.click("Rescue Dune")
   wait_for_replay(tab)
-  expect windows_that_cut_off(tab, ".headline > *, .close-up canvas, .onward") == []
+  for (width, height) in sizes_between() { check_parts(tab, replay_parts, width, height) }
 }
 
 test "the first screen's bird and buttons need no scrolling, whatever is kept" {

@@ -9,9 +9,6 @@ figure div { position: relative; height: clamp(7rem, min(28dvh, 38vw), 17rem) }
 figcaption { color: var(--ink); font: italic 1.25rem var(--font-heading); text-align: center; white-space: nowrap }
 .slipping { color: var(--slip) }
 
-.fader { display: flex; align-items: center; justify-content: center; gap: 0.75rem; color: var(--faint-ink) }
-.fader input { width: min(16rem, 50%) }
-
 .keys { margin-top: 0.75rem; min-height: 0; color: var(--faint-ink); font-size: 0.875rem; text-align: center }
 
 /* The birds give up the height that the warning takes. */

@@ -11,6 +11,7 @@ import ../rules/bird { Bird, Role, degree }
 import ../rules/routine { demonstration }
 import ../words
 import ./animation { Animation }
+import ./fader { Fader }
 
 pub view Guide(on.close) {
   var joint = Joint.right_wing
@@ -55,11 +56,7 @@ pub view Guide(on.close) {
         <Specimen kind={:actor(:novice)} joint={@joint} time={@time} plumage={@plumage}/>
       </div>
     </tabs.Panel>
-    <div class="fader">
-      "Dots"
-      <input type="range" aria-label="Feathers" min="0" max="100" value={edit @feather_percent}/>
-      "Feathers"
-    </div>
+    <Fader percent={edit @feather_percent}/>
     <p class="keys wide-only">
       "In a round, a bird’s initial such as " <KeyCaps keys="a"/> " marks it as acting, "
       <KeyCaps keys="shift+a"/> " rescues it, and " <KeyCaps keys="p"/> " pauses."

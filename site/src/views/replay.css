@@ -21,8 +21,9 @@
   padding: 0;
 }
 
-/* The notes beside it may run past the bottom of a short window, but the bird mustn't. */
-.close-up { position: relative; min-height: 10rem; max-height: calc(76dvh - 4.5rem) }
+/* The notes beside it may run past the bottom of a short window, but the bird and its slider mustn't. */
+.stage { display: grid; grid-template: 1fr auto / minmax(0, 1fr); max-height: calc(76dvh - 4.5rem) }
+.close-up { position: relative; min-height: 8rem }
 
 .gauge { position: absolute; top: 0.5rem; display: grid; color: var(--slip) }
 .gauge strong { font: 500 clamp(1.8rem, 6dvh, 3.2rem) / 1 var(--font-heading) }
@@ -46,6 +47,7 @@
 @media (max-aspect-ratio: 4 / 5) {
   .replay { display: flex; flex-direction: column }
   .panel { flex: 1; grid-template: 1fr auto / minmax(0, 1fr) }
+  .close-up { min-height: 10rem }
   .trace { height: clamp(4rem, 10dvh, 10rem) }
   .choices :global(svg) { display: none }
 

@@ -1,4 +1,4 @@
-// The replay: one bird at a time in its feathers, slowed down at its telltale stride.
+// The replay: one bird at a time, in its feathers or its dots, slowed down at its telltale stride.
 import icons { Icon }
 import widgets/tabs
 import ../figure/playhead { advanced, round_time, speed }
@@ -10,12 +10,15 @@ import ../paint/lights { paint_lights }
 import ../paint/surface { Surface }
 import ../paint/trace { paint_trace }
 import ../rules/bird { Bird, degree }
+import ../rules/round { Round }
 import ../rules/routine { lap_length }
 import ../words { names }
 import ./animation { Animation }
+import ./fader { Fader }
 
 pub view Replay(first: Int) {
   var place = first
+  var feather_percent = 100
   live birds = game.evening.round.birds
 
   <section class="replay" aria-label="Replay">
@@ -34,7 +37,12 @@ pub view Replay(first: Int) {
       </tabs.Tabs>
     </div>
     <tabs.Panel id="birds" class="panel">
-      <Player key={@place} bird={@birds[@place]} name={names[@place]}/>
+      <Player
+        key={@place}
+        round={game.evening.round}
+        place={@place}
+        feather_percent={edit @feather_percent}
+      />
     </tabs.Panel>
     <button class="primary onward" autofocus on.click={game.go_on()}>
       if game.evening.is_over() { "See your log" } else { "Next round" }
@@ -43,7 +51,8 @@ pub view Replay(first: Int) {
   </section>
 }
 
-view Player(bird: Bird, name: Str) {
+view Player(round: Round, place: Int, edit feather_percent: Int) {
+  live bird = round.birds[place]
   var playhead = 0.0
   var is_playing = true
   live shown = @playhead.to_int_clamped()
@@ -68,16 +77,21 @@ view Player(bird: Bird, name: Str) {
     @is_playing = true
   }
 
-  <CloseUp
-    bird={bird}
-    time={round_time(bird, @shown)}
-    is_slow={@is_playing and speed(@playhead) < 0.5}
-  />
+  <div class="stage">
+    <CloseUp
+      round={round}
+      bird={@bird}
+      time={round_time(@bird, @shown)}
+      plumage={F64(@feather_percent) / 100.0}
+      is_slow={@is_playing and speed(@playhead) < 0.5}
+    />
+    <Fader percent={edit @feather_percent}/>
+  </div>
   <div class="notes">
-    <h2 class.honest={bird.is_hurt()}>{words.finding(bird, name)}</h2>
-    <p>{words.evidence(bird, name)}</p>
+    <h2 class.honest={@bird.is_hurt()}>{words.finding(@bird, names[place])}</h2>
+    <p>{words.evidence(@bird, names[place])}</p>
     <div class="trace" role="img" aria-label="A chart of the joint’s bend through one lap">
-      <Animation on.frame={paint_trace(value, bird, @shown)}/>
+      <Animation on.frame={paint_trace(value, @bird, @shown)}/>
     </div>
     <input
       type="range"
@@ -101,20 +115,23 @@ view Player(bird: Bird, name: Str) {
   </div>
 }
 
-fn paint_stride(surface: Surface, bird: Bird, time: Int) {
-  claim paint_lights never called
+fn paint_stride(surface: Surface, round: Round, bird: Bird, time: Int, plumage: F64) {
+  // In feathers the bird isn't lit, and otherwise it has just the dots that it had in its flock.
+  claim paint_lights.calls.size == if plumage < 1.0 { 1 } else { 0 }
+  claim before paint_lights(_, _, dots, _) { dots == round.dots_of(bird) }
+  claim paint_protractor.calls.size == 1
 
   pose = Pose(bird, time)
-  paint_close_up(surface, pose, [], 1.0)
+  paint_close_up(surface, pose, round.dots_of(bird), plumage)
   paint_protractor(surface.pen, pose, bird.favored)
 }
 
-view CloseUp(bird: Bird, time: Int, is_slow: Bool) {
+view CloseUp(round: Round, bird: Bird, time: Int, plumage: F64, is_slow: Bool) {
   live degrees = bird.bend(bird.favored, time).ceil_div(degree)
   live limit = bird.favored.limb.limit
 
   <div class="close-up">
-    <Animation on.frame={paint_stride(value, bird, time)}/>
+    <Animation on.frame={paint_stride(value, round, bird, time, plumage)}/>
     <p class="gauge" class.honest={@degrees <= @limit}>
       <strong>"{@degrees}°"</strong>
       <span>"{bird.favored.label}, limit {@limit}°"</span>

@@ -1,5 +1,8 @@
 import test_tabs { BrowserTab, TestColor, css, role, wait }
 import ../figure/point { Point }
+import ../figure/pose { Pose }
+import ../rules/anatomy { Dot }
+import ../rules/round { Round }
 import ../warden { is_light, open_first_round, open_last_round, wait_for_replay }
 
 with test_tabs
@@ -114,6 +117,64 @@ test "a master's smaller slip is reported as it is, and each bird's replay start
   expect is_light(color_in_trace(tab, 1.5, 101.0))
   tab.click(role(:tab, "Dune"))
   expect tab.value("Replay position") == "0" and tab.is_visible("Pause")
+}
+
+// The dots that glow at the telltale stride of a bird in beach 7's last round. A dot that's close
+// to a lit one is lost in its halo, and is left out.
+fn dots_at_stride(tab: BrowserTab, place: Int) -> List<Dot> {
+  round = Round.deal(7, 7)
+  bird = round.birds[place]
+  (pose, chosen) = (Pose(bird, bird.telltale()), round.dots_of(bird))
+  Dot.all.filter(dot => {
+    // The protractor has a pin in the middle of each of its dots, so this looks at the rim.
+    rim = pose.dot(dot) + Point { x: -pose.hip.x, y: -3.35 }
+    color = color_in_close_up(tab, rim)
+    (chosen.has(dot) or chosen.all(other => (pose.dot(other) - pose.dot(dot)).length() > 8.0))
+      and color.a > 240
+      and color.r > 250
+      and color.b > 200
+  })
+}
+
+test "at Dots, a replay has just its flock's dots and the protractor, on each bird's tab" {
+  set_time_limit(120s)
+  tab = open_last_round()
+  wait(1s)
+  tab.click("Rescue Cove")
+  wait_for_replay(tab)
+  scrub_to(tab, 1500)
+  cove = Round.deal(7, 7).birds[2]
+  pose = Pose(cove, cove.telltale())
+  below_hip = Point { x: pose.hip.x }
+  body = pose.on_body(-10.0, 14.0) - below_hip
+  expect tab.value("Feathers") == "100" and color_in_close_up(tab, body).a == 255
+
+  tab.type("Feathers", "0")
+  wait(400ms)
+  expect tab.is_visible("Play") and tab.texts(css(".gauge strong")) == ["101°"]
+  expect dots_at_stride(tab, 2) == [:hip, :left_hock, :left_foot]
+  expect color_in_close_up(tab, body).a < 20
+  wedge = color_in_close_up(tab, pose.tip(:left_leg, 1.0) - below_hip)
+  expect wedge.a > 70 and wedge.r > wedge.g + 80
+
+  tab.click(role(:tab, "Dune"))
+  scrub_to(tab, 1500)
+  expect tab.value("Feathers") == "0" and dots_at_stride(tab, 3) == [:head, :breast, :tail]
+}
+
+test "the slider leaves a replay playing, and the next replay opens at Feathers" {
+  tab = open_replay_of_ash()
+  scrub_to(tab, 6000)
+  tab.click("Play")
+  wait(500ms)
+  tab.type("Feathers", "0")
+  wait(500ms)
+  expect 6500 < (tab.value("Replay position").to_int() else 0) <= 7000 and tab.is_visible("Pause")
+  tab.click("Next round")
+  wait(1s)
+  tab.click("Rescue Ash")
+  wait_for_replay(tab)
+  expect tab.value("Feathers") == "100"
 }
 
 test "on a small phone that's held sideways, the replay shows the bird down to its feet" {

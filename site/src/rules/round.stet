@@ -1,8 +1,8 @@
-// One round's flock, which is dealt from the number of the beach.
+// One flock, which is dealt from the number of the beach, or drawn for practice.
 import random { Rng }
 import ./anatomy { Dot, DotCount, Joint, lit_dots }
 import ./bird { Bird, Role }
-import ./levels { Level, RoundIndex, largest_flock, level }
+import ./levels { Level, RoundIndex, largest_flock, level, round_count }
 import ./routine { Crossing, Routine, Strain, crossing_beats, lap_length }
 
 pub type Round {
@@ -18,8 +18,25 @@ pub type Round {
 pub fn Round.deal(beach: Int, index: RoundIndex) -> Round {
   claim result.birds.size == level(index).birds and result.dot_count == level(index).dots
 
-  plan = level(index)
-  var rng = random.stream(beach, index)
+  deal_flock(level(index), beach, index)
+}
+
+// No round has this stream, so even a seed that's a beach's number doesn't deal its birds again.
+pub fn Round.draw(plan: Level, seed: Int) -> Round {
+  claim result.dot_count == plan.dots and result.has_birds_of(plan)
+
+  deal_flock(plan, seed, round_count)
+}
+
+pub spec fn Round.has_birds_of(self, plan: Level) -> Bool {
+  @birds.size == plan.birds and every bird in @birds {
+    (bird.role == :hurt or bird.role == :actor(plan.skill))
+      and (plan.limb is none or plan.limb == bird.favored.limb)
+  }
+}
+
+fn deal_flock(plan: Level, seed: Int, stream: Int) -> Round {
+  var rng = random.stream(seed, stream)
   hurt = rng.below(plan.birds)
   var birds = List<Bird>()
   for place in 0..plan.birds {

@@ -61,3 +61,33 @@ test "each round has the flock, the dots and the actors that its briefing is wri
     expect round.birds.count(bird => bird.role == role) == round.birds.size - 1
   }
 }
+
+// These figures were taken before there was any practice.
+test "a beach keeps the birds that it has always had" {
+  starts =
+    List.filled_by(8, index => Round.deal(7, index).birds.sum(bird => Int(bird.routine.head_start)))
+  expect starts == [6670, 20855, 13986, 27601, 19743, 32480, 24137, 50359]
+}
+
+test "a drawn flock isn't an evening's, even with a round's plan and its beach for a seed" (
+  beach: Int,
+  index: RoundIndex,
+) {
+  drawn = Round.draw(level(index), beach)
+  for other in 0..8 {
+    expect drawn.birds[0].routine != Round.deal(beach, other).birds[0].routine
+  }
+}
+
+test "whatever the plan, one lap of a drawn flock leaves just the hurt bird" (
+  plan: Level,
+  seed: Int,
+) {
+  round = Round.draw(plan, seed)
+  expect round.birds.size == plan.birds and round.dot_count == plan.dots
+  for place, bird in round.birds {
+    expect plan.limb is none or plan.limb == bird.favored.limb
+    widest = List.filled_by(240, look => bird.bend(bird.favored, look * 50)).max() else 0
+    expect if place == round.hurt { widest <= 20_000 } else { widest >= 60_000 }
+  }
+}

@@ -1,0 +1,77 @@
+// Practice: one flock after another, as the warden has chosen them, with one rescue in each.
+import ./anatomy { DotCount, Limb }
+import ./evening { Rescue }
+import ./levels { Level }
+import ./round { Round }
+
+// If `dots_follow` the warden's progress, the plan's dots are only those of the first flock.
+pub data Choices { plan: Level, dots_follow: Bool }
+
+// A flock that has been decided. `limb` is the kind of joint that the picked bird favored.
+pub data Attempt { rescue: Rescue, limb: Limb, dots: DotCount }
+
+pub type Practice {
+  pub readonly choices: Choices,
+  pub readonly index: Int,
+  pub readonly round: Round,
+  pub readonly attempts: List<Attempt>,
+}
+  // No flock is skipped, and none is scored twice.
+  claim 0 <= @index <= @attempts.size <= @index + 1
+  // Every flock is as it was chosen.
+  claim @round.has_birds_of(@choices.plan)
+  claim @choices.dots_follow or @round.dot_count == @choices.plan.dots
+  claim if @index < @attempts.size { @attempts[@index].dots == @round.dot_count }
+
+pub fn Practice.new(choices: Choices, seed: Int) -> Practice {
+  claim result.choices == choices and result.attempts.is_empty()
+  claim result.round.dot_count == choices.plan.dots
+
+  Practice { choices, index: 0, round: Round.draw(choices.plan, seed), attempts: [] }
+}
+
+// This flock's rescue, once it has been made.
+pub fn Practice.verdict(self) -> Rescue? { @attempts.get(@index)?.rescue }
+
+// Returns false if this flock has had its rescue, or there's no such bird.
+pub fn Practice.rescue(edit self, picked: Int, watched: Int) -> Bool {
+  claim result == (old @attempts.size == @index and 0 <= picked < @round.birds.size)
+  claim if not result { identical(self, old self) }
+  claim if result {
+    @attempts[@index].rescue.is_right() == (@round.birds[picked].role == :hurt)
+      and @attempts[@index].limb == @round.birds[picked].favored.limb
+  }
+
+  // Nothing else changes, so the replay has the flock's own birds and dots.
+  claim if result { @attempts == old @attempts + [@attempts[@index]] }
+  claim @choices == old @choices and @index == old @index and @round == old @round
+
+  if @verdict() is not none or not (0 <= picked < @round.birds.size) { return false }
+  rescue = Rescue { picked, hurt: @round.hurt, watched }
+  limb = @round.birds[picked].favored.limb
+  @attempts.push(Attempt { rescue, limb, dots: @round.dot_count })
+  true
+}
+
+// Returns false if this flock still needs its rescue.
+pub fn Practice.next_flock(edit self, seed: Int) -> Bool {
+  claim result == (old @index < @attempts.size)
+  claim @attempts == old @attempts and @choices == old @choices
+  claim if result { @index == old @index + 1 } else { identical(self, old self) }
+
+  if @verdict() is none { return false }
+  @round = Round.draw(@choices.plan, seed)
+  @index += 1
+  true
+}
+
+pub data Tally { right: Int, decided: Int }
+
+// Counts every decided flock, or just those whose picked bird favored this kind of joint.
+pub fn Practice.tally(self, limb: Limb? = none) -> Tally {
+  claim 0 <= result.right <= result.decided
+  claim if limb is none { result.decided == @attempts.size }
+
+  counted = @attempts.filter(attempt => limb is none or limb == attempt.limb)
+  Tally { right: counted.count(attempt => attempt.rescue.is_right()), decided: counted.size }
+}

@@ -15,7 +15,10 @@ pub type Dot =
   | right_foot
 
 // Three dots are the fewest that can show an angle.
-pub type DotCount = Int where 3 <= it <= 12
+pub const fewest_dots = 3
+pub const most_dots = 12
+
+pub type DotCount = Int where fewest_dots <= it <= most_dots
 
 // A sound joint opens as far as `range`, and a hurt one only as far as `limit`, in degrees.
 pub table Limb | limit: Int | range: Int {

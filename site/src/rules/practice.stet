@@ -1,5 +1,5 @@
 // Practice: one flock after another, as the warden has chosen them, with one rescue in each.
-import ./anatomy { DotCount, Limb }
+import ./anatomy { DotCount, Limb, fewest_dots, most_dots }
 import ./evening { Rescue }
 import ./levels { Level }
 import ./round { Round }
@@ -59,10 +59,54 @@ pub fn Practice.next_flock(edit self, seed: Int) -> Bool {
   claim @attempts == old @attempts and @choices == old @choices
   claim if result { @index == old @index + 1 } else { identical(self, old self) }
 
-  if @verdict() is none { return false }
-  @round = Round.draw(@choices.plan, seed)
+  // A miss adds a dot, and two right in a row with the same dots take one away.
+  spec had = old @round.dot_count
+  spec was_right = (old self).verdict() is some(last) and last.is_right()
+  spec is_second = (old @attempts).get(old @index - 1) is some(earlier)
+    and earlier.rescue.is_right()
+    and earlier.dots == had
+  spec change = if not was_right { 1 } else if is_second { -1 } else { 0 }
+  claim if result and @choices.dots_follow { @round.dot_count == min(max(had + change, 3), 12) }
+
+  // Being fooled never makes it harder, and being right never makes it easier.
+  claim if was_right { @round.dot_count <= had } else { @round.dot_count >= had }
+
+  made = @verdict() else return false
+  var dots = @round.dot_count
+  if @choices.dots_follow {
+    if not made.is_right() { dots = min(dots + 1, most_dots) }
+    if @ends_a_pair(@index) { dots = max(dots - 1, fewest_dots) }
+  }
+
+  @round = Round.draw(Level { ..@choices.plan, dots }, seed)
   @index += 1
   true
+}
+
+// Whether this flock and the one before were both right, with the same dots. Once a pair has taken
+// a dot away, the next flock can't pair with its second, so the count of two starts again.
+fn Practice.ends_a_pair(self, at: Int) -> Bool {
+  if at == 0 { return false }
+  (first, second) = (@attempts[at - 1], @attempts[at])
+  first.rescue.is_right() and second.rescue.is_right() and first.dots == second.dots
+}
+
+// The fewest dots that two right flocks in a row both had.
+pub fn Practice.best_dots(self) -> DotCount? {
+  claim every at in 0..@attempts.size {
+    if @ends_a_pair(at) { result is some(dots) and dots <= @attempts[at].dots }
+  }
+
+  claim if result is some(dots) {
+    any at in 0..@attempts.size { @ends_a_pair(at) and @attempts[at].dots == dots }
+  }
+
+  var best: DotCount? = none
+  for at, attempt in @attempts {
+    if @ends_a_pair(at) { best = min(attempt.dots, best else most_dots) }
+  }
+
+  best
 }
 
 pub data Tally { right: Int, decided: Int }

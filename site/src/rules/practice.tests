@@ -33,3 +33,53 @@ test "the tally is split by the picked bird's joint" (picks: List<u8>) {
       == Tally { right, decided: picked.count(one => one.0 == limb) }
   }
 }
+
+// Each of `answers` is y for a right one or n for a miss. This returns each flock's dots, with
+// those of the one that follows, and then the best dots.
+fn play(dots: DotCount, dots_follow: Bool, answers: Str) -> (List<Int>, Int?) {
+  var practice = begin(dots, dots_follow), dealt: List<Int> = [practice.round.dot_count]
+  for seed, answer in answers.bytes {
+    decide(edit practice, answer == 'y')
+    expect practice.next_flock(seed)
+    dealt.push(practice.round.dot_count)
+  }
+
+  (dealt, practice.best_dots().map(best => Int(best)))
+}
+
+test play {
+  5, true, "yyynyyyyyyn" => ([5, 5, 4, 4, 5, 5, 4, 4, 3, 3, 3, 4], some(3))
+  12, true, "nyny"       => ([12, 12, 12, 12, 12], none)
+  6, false, "yyn"        => ([6, 6, 6, 6], some(6))
+  5, true, "yyy"         => ([5, 5, 4, 4], some(5))
+  3, true, ""            => ([3], none)
+}
+
+// This keeps a count of two, as the owner's rule does.
+fn model(first: Int, dots_follow: Bool, answers: Str) -> (List<Int>, Int?) {
+  var dots = first, count = 0, dealt: List<Int> = [first]
+  for answer in answers.bytes {
+    count = if answer == 'y' { count + 1 } else { 0 }
+    if dots_follow and count == 0 and dots < 12 { dots += 1 }
+    if dots_follow and count == 2 and dots > 3 { dots -= 1 }
+    if count == 2 { count = 0 }
+    dealt.push(dots)
+  }
+
+  var in_a_row = List<Int>()
+  for at in 1..answers.size {
+    if answers[at - 1] == 'y' and answers[at] == 'y' {
+      in_a_row.push(max(dealt[at - 1], dealt[at]))
+    }
+  }
+
+  (dealt, in_a_row.min())
+}
+
+test "the dots agree with a plain count of two, from every start and for every eight answers" {
+  (dots, dots_follow) = (each(3..=12), each(false, true))
+  for bits in 0..256 {
+    answers = List.filled_by(8, at => if (bits >> at) % 2 == 1 { "y" } else { "n" }).join("")
+    expect play(dots, dots_follow, answers) == model(dots, dots_follow, answers)
+  }
+}

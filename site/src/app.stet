@@ -4,7 +4,9 @@ import ./keys
 import ./paint/lights { paint_lights }
 import ./paint/patch
 import ./rules/levels { round_count }
+import ./seeds { RandomSeeds, Seeds }
 import ./views/backdrop { Sand, Sky }
+import ./views/choices { PracticeChoices }
 import ./views/flock { Flock }
 import ./views/guide { Guide }
 import ./views/log { WardensLog }
@@ -12,6 +14,8 @@ import ./views/replay { Replay }
 import ./views/title { Title }
 import ./views/top_bar { TopBar }
 import ./words
+
+with Seeds = RandomSeeds {}
 
 // A round's bird is lit only where a claim says which dots it has. The birds on the first screen
 // and in the field guide belong to no round.
@@ -35,8 +39,9 @@ view Page() {
       match game.screen {
         :title => <Title/>
         :log => <WardensLog/>
+        :choices(first) => <PracticeChoices first={first}/>
         :flock => <Flock/>
-        :replay => if game.evening.verdict() is some(rescue) { <Replay first={rescue.picked}/> }
+        :replay => if game.verdict is some(rescue) { <Replay first={rescue.picked}/> }
       }
     </div>
     if game.is_guide_open { <Guide on.close={game.close_guide()}/> }
@@ -51,9 +56,15 @@ view Headline() {
     } else if game.screen == :log {
       <h1>{words.rank(game.evening.stars())}</h1>
       <p>{words.summary(game.evening)}</p>
-    } else if game.evening.verdict() is some(rescue) {
+    } else if game.screen is :choices(_) {
+      <h1>"Practice"</h1>
+      <p>"Flock after flock, with no stars and no hurry."</p>
+    } else if game.verdict is some(rescue) {
       <h1>{words.verdict_title(rescue)}</h1>
-      <p>{words.verdict_detail(rescue)}</p>
+      <p>{words.verdict_detail(rescue, earns_stars: game.practice is none)}</p>
+    } else if game.practice is some(practice) {
+      <h1>{words.practice_title(practice.choices.plan.limb)}</h1>
+      <p>{words.practice_briefing(practice.choices.plan)}</p>
     } else {
       <h1>{words.round_title(game.evening.index)}</h1>
       <p>{words.briefing(game.evening.index)}</p>

@@ -3,11 +3,13 @@ import json { Json }
 import router
 import storage
 import ./frames { Frames }
-import ./rules/evening { Evening }
+import ./rules/evening { Evening, Rescue }
 import ./rules/kept { Kept, is_same_second }
+import ./rules/practice { Choices, Practice, first_choices }
+import ./seeds { Seeds }
 
-// A rescue this soon is ignored, since it's the second half of a double click on "Next round" or
-// "Carry on".
+// A rescue this soon is ignored, since it's the second half of a double click on the button
+// that opened the flock.
 const settling_time = 500
 
 // After a rescue, the whole flock is shown in its feathers for this long before the replay.
@@ -15,10 +17,18 @@ const reveal_time = 2600
 
 const evening_key = "evening"
 
-pub type Screen = title | flock | replay | log
+pub type Screen = title | flock | replay | log | choices(Choices)
 
 pub var screen = Screen.title
 pub var evening = Evening(linked_beach() else random_beach())
+
+// While there's a practice, the clock, the marks and the pause are its own, and not the evening's.
+pub var practice: Practice? = none
+var screen_before_practice = Screen.title
+
+// The flock that's being watched, and its rescue once that has been made.
+pub live round = @practice?.round else @evening.round
+pub live verdict = if @practice is some(session) { session.verdict() } else { @evening.verdict() }
 
 // The birds move by this clock, which is in milliseconds and starts again with each round.
 pub var time = 0
@@ -40,6 +50,8 @@ live kept = storage.slot<Kept?>(evening_key, none, shows_notice: false)
 // The kept evening, if the first screen is to offer it.
 pub live offered = @kept.value?.offer(linked_beach())
 
+live last_choices = storage.slot("practice", first_choices, shows_notice: false)
+
 fn linked_beach() -> Int? { (try router.query("beach")).to_int() }
 
 fn random_beach() -> Int { 1 + Random.below(99_999) }
@@ -56,13 +68,15 @@ task keep_time {
   }
 }
 
-fn is_undecided() -> Bool { @screen == :flock and @evening.verdict() is none }
+fn is_undecided() -> Bool { @screen == :flock and @verdict is none }
 
 // This saves the whole evening, so that two tabs' evenings can't be mixed.
-fn keep_evening() { @kept.set(Kept.of(@evening, @time, @marked)) }
+fn keep_evening() {
+  if @practice is none { @kept.set(Kept.of(@evening, @time, @marked)) }
+}
 
 fn is_reveal_over() -> Bool {
-  @evening.verdict() is some(made) and @time > made.watched + reveal_time
+  @verdict is some(made) and @time > made.watched + reveal_time
 }
 
 pub fn begin() {
@@ -115,6 +129,11 @@ pub fn toggle_mark(place: Int) {
 
 pub fn rescue(place: Int) {
   if settle.running or (@time < settling_time and not @is_paused) { return }
+  if edit @practice is some(session) {
+    if session.rescue(place, @time) { @is_paused = false }
+    return
+  }
+
   if not @evening.rescue(place, @time) { return }
   @is_paused = false
   keep_evening()
@@ -129,6 +148,11 @@ fn keep_best(stars: Int) {
 }
 
 pub fn go_on() {
+  if edit @practice is some(session) {
+    if session.next_flock(Seeds.draw()) { start_watching() }
+    return
+  }
+
   if @evening.is_over() { @screen = :log } else if @evening.next_round() { start_watching() }
 }
 
@@ -137,6 +161,22 @@ pub fn visit_another_beach() {
   if linked_beach() is not none { router.replace("?") }
   @evening = Evening(random_beach())
   start_watching()
+}
+
+pub fn open_practice() {
+  @screen_before_practice = @screen
+  @screen = :choices(@last_choices.value)
+}
+
+pub fn start_practice(choices: Choices) {
+  @last_choices.set(choices)
+  @practice = Practice(choices, Seeds.draw())
+  start_watching()
+}
+
+pub fn leave_practice() {
+  @practice = none
+  @screen = @screen_before_practice
 }
 
 fn start_watching() {

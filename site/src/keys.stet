@@ -22,9 +22,9 @@ pub fn press(event: KeyEvent) {
 
 fn commands() -> List<Command<Order>> {
   var all: List<Command<Order>> = [Command { id: :guide, label: "Field guide", keys: "?" }]
-  if game.screen != :flock or game.evening.verdict() is not none { return all }
+  if game.screen != :flock or game.verdict is not none { return all }
   all.push(Command { id: :pause, label: "Pause", keys: "p" })
-  for place, name in names[..game.evening.round.birds.size] {
+  for place, name in names[..game.round.birds.size] {
     initial = name.first_bytes(1).lower_ascii()
     all.push(Command { id: :rescue(place), label: "Rescue {name}", keys: "shift+{initial}" })
     all.push(Command { id: :mark(place), label: "Mark {name} as acting", keys: initial })

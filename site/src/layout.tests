@@ -146,8 +146,8 @@ test "the first screen's bird and buttons need no scrolling, whatever is kept" {
   tab.add_touch_screen()
   if rescues > 0 { tab.store(:local, "evening", kept_after(rescues)) }
   tab.visit("/")
-  expect tab.count(css(".story button")) == if rescues > 0 { 3 } else { 2 }
-  expect windows_that_cut_off(tab, "h1, .host canvas, button") == []
+  expect tab.count(css(".story button")) == if rescues > 0 { 4 } else { 3 }
+  expect windows_that_cut_off(tab, "main, h1, .host canvas, button") == []
   tab.resize(320, 568)
   expect not tab.overflows_horizontally(css("html, button"))
 }

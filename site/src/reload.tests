@@ -1,18 +1,15 @@
 // An evening outlasts a reload.
 import test_tabs { BrowserTab, becomes_true, css, open_blank_tab, open_tab, role, wait }
-import ./figure/pose { Pose }
 import ./rules/round { Round }
 import ./warden {
-  colors_in_patch, go_to_next_round, hurt_birds, is_light, kept_after, open_first_round, patch,
+  go_to_next_round, hurt_birds, kept_after, open_first_round, patch, progress, shows_flock,
 }
 
 with test_tabs
 
-const nothing_to_carry_on: List<Text> = ["Begin the watch", "Show me how"]
+const nothing_to_carry_on: List<Text> = ["Begin the watch", "Practice", "Show me how"]
 
 fn choices(tab: BrowserTab) -> List<Text> { tab.texts(css(".story button")) }
-
-fn progress(tab: BrowserTab) -> List<Text> { tab.texts(css(".progress > *")) }
 
 // Bay is rescued at 2 seconds, for 3 stars.
 fn open_second_round() -> BrowserTab {
@@ -23,15 +20,8 @@ fn open_second_round() -> BrowserTab {
   tab
 }
 
-// Whether every bird of beach 7 has its dots where they are at this time. This leaves out a dot
-// whose middle is under the soft edge of another, where the browser rounds the color.
 fn shows_flock_at(tab: BrowserTab, index: Int, time: Int) -> Bool {
-  round = Round.deal(7, index)
-  every place, bird in round.birds {
-    dots = round.dots_of(bird).map(dot => Pose(bird, time).dot(dot))
-    clear = dots.filter(dot => dots.count(other => (other - dot).length() < 5.0) == 1)
-    clear.size >= 3 and colors_in_patch(tab, patch(place), clear).all(is_light)
-  }
+  shows_flock(tab, Round.deal(7, index), time)
 }
 
 test "an undecided round comes back paused, with its birds, marks, stars and clock" {
@@ -41,7 +31,7 @@ test "an undecided round comes back paused, with its birds, marks, stars and clo
   wait(each(30s, 30_900ms))
   tab.reload()
   tab.set_frame_rate(20)
-  expect choices(tab) == ["Carry on: round 2", "Start over", "Show me how"]
+  expect choices(tab) == ["Carry on: round 2", "Start over", "Practice", "Show me how"]
   expect tab.texts(css(".primary")) == ["Carry on: round 2"] and tab.is_focused(css(".primary"))
 
   // Neither the time away nor the time on the first screen counts.
@@ -163,7 +153,7 @@ test "an evening that's over keeps its log, until another is begun" {
   }
 
   tab.reload()
-  expect choices(tab) == ["Begin the watch", "See your log", "Show me how"]
+  expect choices(tab) == ["Begin the watch", "See your log", "Practice", "Show me how"]
   tab.click("See your log")
   expect tab.texts(css(".log h2")) == List.filled_by(8, index => "Round {index + 1}: rescued")
   expect tab.texts(css(".headline p, .best"))

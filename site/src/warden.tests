@@ -1,6 +1,11 @@
 // Steps and measurements that the page tests share.
 import test_tabs { BoundingBox, BrowserTab, TestColor, becomes_true, css, open_blank_tab, wait }
 import ./figure/point { Point }
+import ./figure/pose { Pose }
+import ./rules/levels { Level }
+import ./rules/round { Round }
+import ./seeds { Seeds }
+import ./words { names }
 
 // These are the hurt birds of beach 7, round by round.
 pub const hurt_birds: List<Text> = ["Bay", "Cove", "Cove", "Dune", "Dune", "Cove", "Cove", "Dune"]
@@ -46,6 +51,47 @@ pub fn kept_after(rescues: Int) -> Text {
   "\{\"beach\":7,\"index\":{min(rescues, 7)},\"rescues\":[{made}],\"time\":2000,\"marked\":[]}"
 }
 
+pub fn progress(tab: BrowserTab) -> List<Text> { tab.texts(css(".progress > *")) }
+
+pub fn choose(tab: BrowserTab, plan: Level) {
+  tab.type("Joint", plan.limb?.name else "any")
+  tab.type("Birds", "{plan.birds}")
+  tab.type("Dots", "{plan.dots}")
+  tab.click(css("fieldset label:nth-of-type({Int(plan.skill) + 1}) input"))
+}
+
+// The joint, birds, dots, actors and following, as the choices show them.
+pub fn chosen(tab: BrowserTab) -> Text {
+  fields = ["Joint", "Birds", "Dots"].map(label => tab.value(label))
+  actors = tab.texts(css("fieldset label:has(:checked)"))[0].cut(' ').0
+  following = if tab.is_checked("Dots follow my progress") { "on" } else { "off" }
+  "{if fields[0] == "" { "any" } else { fields[0] }} {fields[1]} {fields[2]} {actors} {following}"
+}
+
+// Presses a button that opens a practice flock, and settles which one the page draws.
+pub fn draw_flock(tab: BrowserTab, button: Str, plan: Level, seed: Int) -> Round {
+  Seeds.draw.answer_next(seed)
+  tab.click(button)
+  Round.draw(plan, seed)
+}
+
+// Plays a flock for each y or n, being right or wrong, and ends in the last one's replay. This
+// returns the dots that each had, which have to be the same in its replay.
+pub fn practice(tab: BrowserTab, plan: Level, answers: Str) -> List<Int> {
+  var dots = List<Int>()
+  for seed, answer in answers.bytes {
+    hurt = draw_flock(tab, if seed == 0 { "Start" } else { "Next flock" }, plan, seed).hurt
+    wait(600ms)
+    figure = progress(tab)[1]
+    tab.click("Rescue {names[if answer == 'y' { hurt } else { (hurt + 1) % plan.birds }]}")
+    wait_for_replay(tab)
+    expect progress(tab)[1] == figure
+    dots.push(figure.cut(' ').0.to_int() else panic("the figure begins with a number"))
+  }
+
+  dots
+}
+
 pub fn patch(place: Int) -> Text { css(".flock li:nth-child({place + 1}) canvas") }
 
 // A patch is 530 by 162, with the sand 14 above its bottom edge.
@@ -62,3 +108,13 @@ pub fn colors_in_patch(tab: BrowserTab, canvas: Str, places: [Point]) -> List<Te
 }
 
 pub fn is_light(color: TestColor) -> Bool { color == TestColor { r: 255, g: 248, b: 226, a: 255 } }
+
+// Whether every bird has its dots where they are at this time. This leaves out a dot whose middle
+// is under the soft edge of another, where the browser rounds the color.
+pub fn shows_flock(tab: BrowserTab, round: Round, time: Int) -> Bool {
+  every place, bird in round.birds {
+    dots = round.dots_of(bird).map(dot => Pose(bird, time).dot(dot))
+    clear = dots.filter(dot => dots.count(other => (other - dot).length() < 5.0) == 1)
+    clear.size >= 3 and colors_in_patch(tab, patch(place), clear).all(is_light)
+  }
+}

@@ -1,8 +1,9 @@
 // What the page says about each round and each bird.
 import ./rules/anatomy { Limb }
-import ./rules/bird { Bird, degree }
+import ./rules/bird { Bird, Skill, degree }
 import ./rules/evening { Evening, Rescue, most_stars }
-import ./rules/levels { RoundIndex, round_count }
+import ./rules/levels { Level, RoundIndex, round_count }
+import ./rules/practice { Tally }
 
 pub const names: List<Text> = ["Ash", "Bay", "Cove", "Dune", "Ebb", "Fern"]
 
@@ -28,14 +29,36 @@ pub table briefing(index: RoundIndex) -> Str {
   else => "All that’s left of each bird is the joint that it favors. One of them stays stiff."
 }
 
+pub fn practice_title(limb: Limb?) -> Text { "Watch the {limb?.name else "joints"}" }
+
+pub fn practice_briefing(plan: Level) -> Text {
+  sign = match plan.limb {
+    some(:leg) => "Look for a stiff leg that steps high."
+    some(:wing) => "Look for a low wingtip that rises."
+    some(:neck) => "Look for a low head that pops up."
+    none => "Each favors a leg, a wing or its neck."
+  }
+
+  "{sign} An actor slips {how_often(plan.skill)}."
+}
+
+pub table how_often(skill: Skill) -> Str {
+  :novice    => "in every turn and every dash"
+  :practiced => "in every turn, or every dash"
+  :master    => "just once in a lap"
+}
+
+pub fn score(tally: Tally) -> Text { "{tally.right} of {tally.decided} right" }
+
 pub fn verdict_title(rescue: Rescue) -> Text {
   name = names[rescue.picked]
   if rescue.is_right() { "{name} really was hurt" } else { "{name} fooled you" }
 }
 
-pub fn verdict_detail(rescue: Rescue) -> Text {
+pub fn verdict_detail(rescue: Rescue, earns_stars: Bool = true) -> Text {
   if not rescue.is_right() { return "It was {names[rescue.hurt]} who needed your help." }
   seconds = (rescue.watched / 1000).with_noun("second", "seconds")
+  if not earns_stars { return "You saw it in {seconds}." }
   "You saw it in {seconds}, and earn {rescue.stars().with_noun("star", "stars")}."
 }
 

@@ -1,4 +1,5 @@
 // The rounds of an evening, from sunset to full dark.
+import json { Json }
 import ./anatomy { DotCount, Limb }
 import ./bird { Skill }
 
@@ -10,6 +11,7 @@ pub type FlockSize = Int where 2 <= it <= largest_flock
 
 // Every bird favors the same kind of `limb`. If that's none, each has its own.
 pub data Level { birds: FlockSize, dots: DotCount, skill: Skill, limb: Limb? }
+pub Level is Json
 
 pub table level(index: RoundIndex) -> Level {
   0    => Level { birds: 2, dots: 12, skill: :novice, limb: some(:neck) }

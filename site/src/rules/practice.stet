@@ -1,4 +1,5 @@
 // Practice: one flock after another, as the warden has chosen them, with one rescue in each.
+import json { Json }
 import ./anatomy { DotCount, Limb, fewest_dots, most_dots }
 import ./evening { Rescue }
 import ./levels { Level }
@@ -6,6 +7,12 @@ import ./round { Round }
 
 // If `dots_follow` the warden's progress, the plan's dots are only those of the first flock.
 pub data Choices { plan: Level, dots_follow: Bool }
+pub Choices is Json
+
+pub const first_choices = Choices {
+  plan: Level { birds: 3, dots: 8, skill: :novice, limb: none },
+  dots_follow: true,
+}
 
 // A flock that has been decided. `limb` is the kind of joint that the picked bird favored.
 pub data Attempt { rescue: Rescue, limb: Limb, dots: DotCount }

@@ -17,13 +17,13 @@ const feathering_time = 1000.0
 const full_tag_width = 250
 
 // The feathers come back once the rescue has been made.
-live plumage = match game.evening.verdict() {
+live plumage = match game.verdict {
   some(rescue) => smooth(F64(game.time - rescue.watched) / feathering_time)
   none => 0.0
 }
 
 pub view Flock() {
-  live size = game.evening.round.birds.size
+  live size = game.round.birds.size
   var sand = Area { width: 0, height: 0 }
   live arrangement = arrange(@size, @sand)
   live cell = @arrangement.cell(@size, @sand)
@@ -44,11 +44,14 @@ pub view Flock() {
     on.mount={follow_size(element)}
   >
     <ul aria-label="The birds">
-      for place, bird in game.evening.round.birds key place { <Suspect place={place} bird={bird}/> }
+      for place, bird in game.round.birds key place { <Suspect place={place} bird={bird}/> }
     </ul>
   </div>
   <footer>
-    if game.evening.verdict() is none { <Stakes/> }
+    if game.verdict is none {
+      if game.practice is none { <Stakes/> }
+      <PauseButton/>
+    }
   </footer>
 }
 
@@ -67,11 +70,11 @@ fn measure(element: HTMLElement) -> Area {
 view Suspect(place: Int, bird: Bird) {
   live name = names[place]
   live is_marked = game.marked.has(place)
-  live is_open = game.evening.verdict() is none
+  live is_open = game.verdict is none
 
   <li class.open={@is_open} class.marked={@is_open and @is_marked}>
     <div class="picture" role="presentation" on.click={game.rescue(place)}>
-      <Animation on.frame={paint_patch(value, game.evening.round, place, game.time, @plumage)}/>
+      <Animation on.frame={paint_patch(value, game.round, place, game.time, @plumage)}/>
     </div>
     <div class="tag">
       <h2>{@name}</h2>
@@ -106,6 +109,9 @@ view Stakes() {
       if @stars > 1 { "for {@seconds_left} s more" } else { "Take your time" }
     </span>
   </p>
+}
+
+view PauseButton() {
   <button class="small ghost pause" on.click={game.toggle_pause()}>
     <Icon name={if game.is_paused { icons.play } else { icons.pause }}/>
     if game.is_paused { "Resume" } else { "Pause" }

@@ -19,7 +19,7 @@ import ./fader { Fader }
 pub view Replay(first: Int) {
   var place = first
   var feather_percent = 100
-  live birds = game.evening.round.birds
+  live birds = game.round.birds
 
   <section class="replay" aria-label="Replay">
     <div class="choices">
@@ -39,13 +39,13 @@ pub view Replay(first: Int) {
     <tabs.Panel id="birds" class="panel">
       <Player
         key={@place}
-        round={game.evening.round}
+        round={game.round}
         place={@place}
         feather_percent={edit @feather_percent}
       />
     </tabs.Panel>
     <button class="primary onward" autofocus on.click={game.go_on()}>
-      if game.evening.is_over() { "See your log" } else { "Next round" }
+      if game.practice is not none { "Next flock" } else if game.evening.is_over() { "See your log" } else { "Next round" }
       <Icon name={icons.arrow_right}/>
     </button>
   </section>

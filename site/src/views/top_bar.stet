@@ -1,6 +1,7 @@
 import icons { Icon }
 import ../game
 import ../rules/levels { round_count }
+import ../words
 
 pub view TopBar() {
   <header>
@@ -13,8 +14,14 @@ pub view TopBar() {
 
 view Progress() {
   <p class="progress">
-    <span>"Round {game.evening.index + 1} of {round_count}"</span>
-    <span>"{game.evening.round.dot_count} dots"</span>
-    <strong>{game.evening.stars().with_noun("star", "stars")}</strong>
+    if game.practice is some(practice) {
+      <span>"Practice"</span>
+      <span>"{practice.round.dot_count} dots"</span>
+      <strong>{words.score(practice.tally())}</strong>
+    } else {
+      <span>"Round {game.evening.index + 1} of {round_count}"</span>
+      <span>"{game.evening.round.dot_count} dots"</span>
+      <strong>{game.evening.stars().with_noun("star", "stars")}</strong>
+    }
   </p>
 }

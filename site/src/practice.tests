@@ -1,0 +1,154 @@
+// Practice, from its choices to its summary.
+import test_tabs { BrowserTab, css, open_tab, role, wait }
+import ./figure/pose { Pose }
+import ./rules/anatomy { Dot }
+import ./rules/levels { Level }
+import ./seeds { RandomSeeds, Seeds }
+import ./warden {
+  choose, chosen, colors_in_patch, draw_flock, is_light, patch, practice, progress, shows_flock,
+  wait_for_replay,
+}
+import ./words { names }
+
+with test_tabs
+with Seeds = RandomSeeds {}
+
+const usual = Level { birds: 3, dots: 8, skill: :novice, limb: none }
+
+fn open_choices() -> BrowserTab {
+  tab = open_tab("/?beach=7")
+  tab.set_frame_rate(20)
+  tab.click("Practice")
+  tab
+}
+
+test "a flock is as it was chosen, and has no stars or countdown" {
+  set_time_limit(300s)
+  tab = open_choices()
+  expect chosen(tab) == "any 3 8 novice on"
+  expect tab.texts(css("fieldset label")) == [
+    "novice slips in every turn and every dash",
+    "practiced slips in every turn, or every dash",
+    "master slips just once in a lap",
+  ]
+
+  plan = Level { birds: 6, dots: 3, skill: :master, limb: some(:neck) }
+  choose(tab, plan)
+  round = draw_flock(tab, "Start", plan, 1)
+  expect progress(tab) == ["Practice", "3 dots", "0 of 0 right"] and tab.count(css(".tag")) == 6
+  expect tab.texts(css(".headline > *"))
+    == ["Watch the neck", "Look for a low head that pops up. An actor slips just once in a lap."]
+
+  // Each bird is read back at its telltale stride, where only the hurt one is within its limit.
+  var time = 0
+  for (due, place) in List.filled_by(6, at => (round.birds[at].telltale() / 50 * 50, at)).sorted() {
+    wait(Duration.from_ms(due - time))
+    time = due
+    bird = round.birds[place]
+    colors = colors_in_patch(tab, patch(place), Dot.all.map(dot => Pose(bird, due).dot(dot)))
+    expect Dot.all.filter(dot => is_light(colors[Int(dot)])) == [:head, :breast, :tail]
+    is_past = List.filled_by(240, look => bird.bend(:neck, look * 50) > 60_000)
+    passes = List.filled_by(240, look => is_past[look] and not is_past[(look + 1) % 240])
+    expect passes.count(is_pass => is_pass) == if place == round.hurt { 0 } else { 1 }
+    expect (bird.bend(:neck, due) > 20_000) == (place != round.hurt)
+  }
+
+  wait(Duration.from_ms(60_000 - time))
+  expect tab.count(css(".stars, .stakes")) == 0 and tab.texts(css("footer")) == ["Pause"]
+  tab.click("Rescue {names[round.hurt]}")
+  expect progress(tab) == ["Practice", "3 dots", "1 of 1 right"]
+  expect tab.texts(css(".headline p")) == ["You saw it in 60 seconds."]
+}
+
+test "keys, marks, the guide and the guard against a stray click work as in an evening" {
+  tab = open_choices()
+  plan = Level { ..usual, birds: 6 }
+  choose(tab, plan)
+  round = draw_flock(tab, "Start", plan, 1)
+  tab.click(patch(0))
+  wait(1s)
+  tab.press("f")
+  tab.press("?")
+  wait(1s)
+  tab.click("Close")
+  tab.press("p")
+  wait(1s)
+  expect tab.is_visible("Paused") and tab.texts(css(".marked h2")) == ["Fern"]
+  expect shows_flock(tab, round, 1000) and progress(tab)[2] == "0 of 0 right"
+  tab.press("shift+f")
+  wait_for_replay(tab)
+  expect tab.texts(css(".notes h2"))[0].starts_with("Fern") and tab.count(role(:tab)) == 6
+  tab.press("enter")
+  tab.click(patch(0))
+  expect tab.texts(css("h1")) == ["Watch the joints"] and tab.count(css(".marked")) == 0
+}
+
+test "on a link, each flock is still drawn afresh" {
+  tab = open_choices()
+  for seed in [1, 2] {
+    first = draw_flock(tab, "Start", usual, seed)
+    wait(1s)
+    expect shows_flock(tab, first, 1000)
+    tab.click("Rescue Ash")
+    wait_for_replay(tab)
+
+    // Right or wrong, the next flock has at least these three dots.
+    second = draw_flock(tab, "Next flock", Level { ..usual, dots: 3 }, seed + 10)
+    wait(1s)
+    expect shows_flock(tab, second, 1000)
+    tab.reload()
+    tab.click("Practice")
+  }
+}
+
+test "two right in a row take a dot away, and a miss adds one" {
+  set_time_limit(300s)
+  tab = open_choices()
+  plan = Level { ..usual, dots: 5 }
+  choose(tab, plan)
+  expect practice(tab, plan, "yyynyyyyyyn") == [5, 5, 4, 4, 5, 5, 4, 4, 3, 3, 3]
+  tab.click("Next flock")
+  expect progress(tab) == ["Practice", "4 dots", "9 of 11 right"]
+}
+
+test "the choices that were last started with outlast a reload, and others don't" {
+  tab = open_choices()
+  choose(tab, Level { birds: 2, dots: 12, skill: :practiced, limb: some(:leg) })
+  tab.click("Dots follow my progress")
+  tab.click("Start")
+  tab.reload()
+  expect tab.texts(css("h1")) == ["The Plover’s Act"]
+  tab.click("Practice")
+  expect chosen(tab) == "leg 2 12 practiced off"
+  choose(tab, usual)
+  tab.click("Back")
+  tab.click("Practice")
+  expect chosen(tab) == "leg 2 12 practiced off"
+  choose(tab, usual)
+  tab.click("Start")
+  tab.reload()
+  tab.click("Practice")
+  expect chosen(tab) == "any 3 8 novice off"
+}
+
+test "damaged or impossible choices give way to the first ones" {
+  sound = `{"plan":{"birds":6,"dots":3,"skill":"master","limb":"wing"},"dots_follow":false}`
+  tab = open_choices()
+  for (text, shown) in [(sound, "wing 6 3 master off")]
+      + [
+        sound.first_bytes(40),
+        "null",
+        sound.replace("6", "7"),
+        sound.replace("6", "1"),
+        sound.replace("3", "2"),
+        sound.replace("3", "13"),
+        sound.replace("master", "expert"),
+        sound.replace("wing", "beak"),
+        sound.replace(`,"dots_follow":false`, ""),
+      ].map(damaged => (damaged, "any 3 8 novice on")) {
+    tab.store(:local, "practice", text)
+    tab.reload()
+    tab.click("Practice")
+    expect chosen(tab) == shown and tab.count(role(:alert)) == 0
+  }
+}

@@ -80,8 +80,9 @@ main {
   .headline { --shore: 1.25rem }
 }
 
-/* The title moves up into the top bar, and steps aside if the score would reach it. */
+/* The title moves up into the top bar, and steps aside if the score or a button would reach it. */
 @media (max-height: 32rem) and (min-width: 40rem) {
   .headline { margin-top: -2.2rem; pointer-events: none }
   .sky:has(header p) h1 { translate: max(0rem, 24rem - 50vw) }
+  .sky:has(header.practicing) h1 { translate: min(0rem, 50vw - 23rem) }
 }

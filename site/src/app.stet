@@ -11,6 +11,7 @@ import ./views/flock { Flock }
 import ./views/guide { Guide }
 import ./views/log { WardensLog }
 import ./views/replay { Replay }
+import ./views/summary { Summary }
 import ./views/title { Title }
 import ./views/top_bar { TopBar }
 import ./words
@@ -40,6 +41,7 @@ view Page() {
         :title => <Title/>
         :log => <WardensLog/>
         :choices(first) => <PracticeChoices first={first}/>
+        :summary => if game.practice is some(practice) { <Summary practice={practice}/> }
         :flock => <Flock/>
         :replay => if game.verdict is some(rescue) { <Replay first={rescue.picked}/> }
       }
@@ -59,6 +61,9 @@ view Headline() {
     } else if game.screen is :choices(_) {
       <h1>"Practice"</h1>
       <p>"Flock after flock, with no stars and no hurry."</p>
+    } else if game.screen == :summary and game.practice is some(practice) {
+      <h1>{words.score(practice.tally())}</h1>
+      <p>"That’s the end of this practice."</p>
     } else if game.verdict is some(rescue) {
       <h1>{words.verdict_title(rescue)}</h1>
       <p>{words.verdict_detail(rescue, earns_stars: game.practice is none)}</p>

@@ -17,7 +17,7 @@ const reveal_time = 2600
 
 const evening_key = "evening"
 
-pub type Screen = title | flock | replay | log | choices(Choices)
+pub type Screen = title | flock | replay | log | choices(Choices) | summary
 
 pub var screen = Screen.title
 pub var evening = Evening(linked_beach() else random_beach())
@@ -172,6 +172,15 @@ pub fn start_practice(choices: Choices) {
   @last_choices.set(choices)
   @practice = Practice(choices, Seeds.draw())
   start_watching()
+}
+
+pub fn end_practice() {
+  @screen = :summary
+  @is_paused = false
+}
+
+pub fn practice_again() {
+  if @practice is some(session) { @screen = :choices(session.choices) }
 }
 
 pub fn leave_practice() {

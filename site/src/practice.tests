@@ -109,6 +109,72 @@ test "two right in a row take a dot away, and a miss adds one" {
   expect practice(tab, plan, "yyynyyyyyyn") == [5, 5, 4, 4, 5, 5, 4, 4, 3, 3, 3]
   tab.click("Next flock")
   expect progress(tab) == ["Practice", "4 dots", "9 of 11 right"]
+  tab.click("End practice")
+  expect tab.texts(css("h1, .summary p"))
+    == ["9 of 11 right", "Fewest dots with two right in a row: 3"]
+  tab.click("Practice again")
+  expect chosen(tab) == "any 3 5 novice on"
+  tab.reload()
+  tab.click("Practice")
+  expect chosen(tab) == "any 3 5 novice on"
+}
+
+test "the dots never go above 12, and stay put if they don't follow" {
+  set_time_limit(120s)
+  tab = open_choices()
+  plan = Level { ..usual, dots: 12 }
+  choose(tab, plan)
+  expect practice(tab, plan, "nyny") == [12, 12, 12, 12]
+  tab.click("Next flock")
+  expect progress(tab)[1] == "12 dots"
+  tab.click("End practice")
+  expect tab.texts(css("h1, .summary p")) == ["2 of 4 right"]
+
+  tab.click("Practice again")
+  tab.type("Dots", "6")
+  tab.click("Dots follow my progress")
+  expect practice(tab, plan, "yyn") == [6, 6, 6]
+  tab.click("Next flock")
+  expect progress(tab)[1] == "6 dots"
+  tab.click("End practice")
+  expect tab.texts(css("h1, .summary p"))
+    == ["2 of 3 right", "Fewest dots with two right in a row: 6"]
+}
+
+test "the summary goes by the picked bird's joint, and a second rescue counts for nothing" {
+  tab = open_choices()
+  first = draw_flock(tab, "Start", usual, 5)
+  expect first.hurt == 0 and first.birds[..2].map(bird => bird.favored.limb) == [:leg, :wing]
+  wait(1s)
+  tab.click("Rescue Bay")
+  wait_for_replay(tab)
+  second = draw_flock(tab, "Next flock", usual, 3)
+  expect second.hurt == 0 and second.birds[0].favored == :neck
+  wait(1s)
+  tab.click("Rescue Ash")
+  tab.press("shift+b")
+  tab.click(patch(2))
+  wait_for_replay(tab)
+  tab.click("End practice")
+  expect tab.texts(css("h1, .summary dt, .summary dd"))
+    == ["1 of 2 right", "wing", "0 of 1", "neck", "1 of 1"]
+}
+
+test "practice can end in a pause or a reveal, and leaves neither behind" {
+  (key, tally) = each(("p", "0 of 0 right"), ("shift+a", "1 of 1 right"))
+  tab = open_choices()
+  _ = draw_flock(tab, "Start", usual, 3)
+  wait(1s)
+  tab.press(key)
+  tab.click("End practice")
+  tab.press("shift+b")
+  wait(4s)
+  expect tab.texts(css("h1")) == [tally] and not tab.is_visible("Paused")
+  expect tab.is_visible("No flock was decided.") == (key == "p")
+  tab.click("Done")
+  tab.click("Begin the watch")
+  expect progress(tab) == ["Round 1 of 8", "12 dots", "0 stars"] and tab.is_visible("Pause")
+  expect not tab.is_visible("End practice")
 }
 
 test "the choices that were last started with outlast a reload, and others don't" {

@@ -4,8 +4,14 @@ import ../rules/levels { round_count }
 import ../words
 
 pub view TopBar() {
-  <header>
-    if game.screen is :flock | :replay { <Progress/> }
+  live is_watching = game.screen is :flock | :replay
+  live is_practicing = @is_watching and game.practice is not none
+
+  <header class.practicing={@is_practicing}>
+    if @is_watching { <Progress/> }
+    if @is_practicing {
+      <button class="small ghost" on.click={game.end_practice()}>"End practice"</button>
+    }
     <button class="small ghost" on.click={game.open_guide()}>
       <Icon name={icons.book_open}/>"Field guide"
     </button>

@@ -5,6 +5,7 @@ import storage
 import ./frames { Frames }
 import ./rules/evening { Evening, Rescue }
 import ./rules/kept { Kept, is_same_second }
+import ./rules/levels { Level }
 import ./rules/practice { Choices, Practice, first_choices }
 import ./seeds { Seeds }
 
@@ -163,9 +164,11 @@ pub fn visit_another_beach() {
   start_watching()
 }
 
-pub fn open_practice() {
+// Opens the choices that were last started with, or fills in this plan.
+pub fn open_practice(plan: Level? = none) {
+  last = @last_choices.value
   @screen_before_practice = @screen
-  @screen = :choices(@last_choices.value)
+  @screen = :choices(Choices { ..last, plan: plan else last.plan })
 }
 
 pub fn start_practice(choices: Choices) {

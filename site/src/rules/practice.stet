@@ -1,8 +1,8 @@
 // Practice: one flock after another, as the warden has chosen them, with one rescue in each.
 import json { Json }
 import ./anatomy { DotCount, Limb, fewest_dots, most_dots }
-import ./evening { Rescue }
-import ./levels { Level }
+import ./evening { Evening, Rescue }
+import ./levels { Level, RoundIndex, level }
 import ./round { Round }
 
 // If `dots_follow` the warden's progress, the plan's dots are only those of the first flock.
@@ -12,6 +12,14 @@ pub Choices is Json
 pub const first_choices = Choices {
   plan: Level { birds: 3, dots: 8, skill: :novice, limb: none },
   dots_follow: true,
+}
+
+// The plan of a round that has had its rescue, with the kind of joint that the picked bird favored.
+pub fn plan_to_retry(evening: Evening, index: RoundIndex) -> Level {
+  require index < evening.rescues.size
+
+  picked = Round.deal(evening.beach, index).birds[evening.rescues[index].picked]
+  Level { ..level(index), limb: picked.favored.limb }
 }
 
 // A flock that has been decided. `limb` is the kind of joint that the picked bird favored.

@@ -24,6 +24,7 @@ li { margin: 0 }
 .portrait { position: relative; height: clamp(5rem, min(15dvh, 22vw), 11rem) }
 h2 { font: italic 500 clamp(1rem, 3vw, 1.25rem) / 1.2 var(--font-heading) }
 p { min-height: 1.5em; color: var(--faint-ink); overflow-wrap: anywhere }
+.retry { display: flex; margin: 0.2rem auto 0 }
 .row { justify-content: center }
 
 @media (max-width: 34rem) {

@@ -7,6 +7,7 @@ import ../paint/close_up { paint_close_up }
 import ../paint/lights { paint_lights }
 import ../paint/surface { Surface }
 import ../rules/evening { Rescue }
+import ../rules/practice { plan_to_retry }
 import ../rules/round { Round }
 import ./animation { Animation }
 import ./stars { Stars }
@@ -15,7 +16,12 @@ pub view WardensLog() {
   <section class="log" aria-label="The warden’s log">
     <ol>
       for index, rescue in game.evening.rescues key index {
-        <Entry number={index + 1} round={Round.deal(game.evening.beach, index)} rescue={rescue}/>
+        <Entry
+          number={index + 1}
+          round={Round.deal(game.evening.beach, index)}
+          rescue={rescue}
+          on.practice={game.open_practice(plan: plan_to_retry(game.evening, index))}
+        />
       }
     </ol>
     <p class="best">"Your best evening: {game.best_stars.with_noun("star", "stars")}"</p>
@@ -32,7 +38,7 @@ fn paint_portrait(surface: Surface, round: Round, time: Int, is_rescued: Bool) {
   paint_close_up(surface, Pose(bird, time), round.dots_of(bird), if is_rescued { 1.0 } else { 0.0 })
 }
 
-view Entry(number: Int, round: Round, rescue: Rescue) {
+view Entry(number: Int, round: Round, rescue: Rescue, on.practice) {
   live bird = round.birds[round.hurt]
 
   <li>
@@ -44,6 +50,15 @@ view Entry(number: Int, round: Round, rescue: Rescue) {
     </h2>
     <p>"{@bird.favored.label}, {round.dot_count} dots"</p>
     <Stars count={rescue.stars()}/>
+    if not rescue.is_right() {
+      <button
+        class="small retry"
+        aria-label="Practice this, round {number}"
+        on.click={on.practice()}
+      >
+        "Practice this"
+      </button>
+    }
   </li>
 }
 
@@ -60,6 +75,7 @@ view Farewell() {
 
   <div class="row">
     <button class="primary" on.click={game.visit_another_beach()}>"Watch another beach"</button>
+    <button class="ghost" on.click={game.open_practice()}>"Practice"</button>
     <button class="ghost" on.click={copy_link()}>
       <Icon name={icons.link}/>"Challenge a friend"
     </button>

@@ -1,8 +1,12 @@
 import test_tabs { BrowserTab, css, wait }
 import ../figure/pose { Pose }
 import ../rules/anatomy { Dot }
+import ../rules/levels { Level }
 import ../rules/round { Round }
-import ../warden { go_to_next_round, hurt_birds, is_light, open_first_round, wait_for_replay }
+import ../seeds { RandomSeeds, Seeds }
+import ../warden {
+  chosen, go_to_next_round, hurt_birds, is_light, open_first_round, practice, wait_for_replay,
+}
 
 with test_tabs
 
@@ -36,13 +40,13 @@ test "the log lists each hurt bird, saves a best score, and offers a link to the
     == ["A sharp pair of eyes", "You rescued 6 of 8 hurt birds, and earned 18 of 24 stars."]
   expect tab.texts(css(".log li")) == [
     "Round 1: rescued neck, 12 dots",
-    "Round 2: missed right wing, 11 dots",
+    "Round 2: missed right wing, 11 dots Practice this",
     "Round 3: rescued left leg, 10 dots",
     "Round 4: rescued left leg, 9 dots",
     "Round 5: rescued left leg, 7 dots",
     "Round 6: rescued right wing, 6 dots",
     "Round 7: rescued left wing, 5 dots",
-    "Round 8: missed neck, 3 dots",
+    "Round 8: missed neck, 3 dots Practice this",
   ]
 
   expect has_feathers(tab, 1) and not has_feathers(tab, 2)
@@ -94,4 +98,49 @@ test "a missed bird has just the dots that it had in its round" {
   shown = List.filled_by(8, index => dots_in_portrait(tab, index, time))
   expect shown.map(dots => Int(dots.size)) == [12, 11, 10, 9, 7, 6, 5, 3]
   expect shown[7] == [:head, :breast, :tail]
+}
+
+test "a missed round can be practiced, and the log is the same afterward"
+    with Seeds = RandomSeeds {} {
+  set_time_limit(300s)
+  tab = open_first_round()
+  for name in ["Bay", "Cove", "Cove", "Ash", "Dune", "Cove", "Cove", "Cove"] {
+    wait(1s)
+    tab.click("Rescue {name}")
+    wait_for_replay(tab)
+    tab.click(css(".onward"))
+  }
+
+  (log, kept) = (tab.screen(), tab.stored(:local, "evening"))
+  expect tab.texts(css(".log li:has(button) h2")) == ["Round 4: missed", "Round 8: missed"]
+  for (button, choices) in [
+    ("Practice this, round 4", "wing 4 9 practiced on"),
+    ("Practice", "any 3 8 novice on"),
+  ] {
+    tab.click(button)
+    expect chosen(tab) == choices
+    tab.click("Back")
+  }
+
+  tab.click("Practice this, round 8")
+  expect chosen(tab) == "leg 6 3 master on"
+  plan = Level { birds: 6, dots: 3, skill: :master, limb: some(:leg) }
+  expect practice(tab, plan, "yyyyyyyyy") == List.filled(9, 3)
+  tab.click("End practice")
+  expect tab.texts(css("h1, .summary dl > *")) == ["9 of 9 right", "leg 9 of 9"]
+  tab.click("Done")
+  expect tab.screen() == log and tab.stored(:local, "evening") == kept
+  expect tab.texts(css(".headline p, .best"))
+    == ["You rescued 6 of 8 hurt birds, and earned 18 of 24 stars.", "Your best evening: 18 stars"]
+  expect tab.stored(:local, "logbook") == `{"best_stars":18}`
+
+  // Practice this leaves the following as it was last started, and Back still leads to the log.
+  tab.click("Practice")
+  tab.click("Dots follow my progress")
+  tab.click("Start")
+  tab.click("End practice")
+  tab.click("Practice again")
+  tab.click("Back")
+  tab.click("Practice this, round 4")
+  expect chosen(tab) == "wing 4 9 practiced off"
 }

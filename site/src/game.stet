@@ -189,6 +189,9 @@ pub fn practice_again() {
 pub fn leave_practice() {
   @practice = none
   @screen = @screen_before_practice
+
+  // The first screen's main button would take the focus, and a second Enter could begin an evening.
+  if @screen == :title { Window.focus("practice") }
 }
 
 fn start_watching() {

@@ -54,7 +54,7 @@ pub view Title() {
             <button class="ghost" on.click={game.carry_on()}>"See your log"</button>
           }
         }
-        <button class="ghost" on.click={game.open_practice()}>"Practice"</button>
+        <button id="practice" class="ghost" on.click={game.open_practice()}>"Practice"</button>
         <button class="ghost" on.click={game.open_guide()}>"Show me how"</button>
       </div>
     </div>

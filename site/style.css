@@ -84,5 +84,5 @@ main {
 @media (max-height: 32rem) and (min-width: 40rem) {
   .headline { margin-top: -2.2rem; pointer-events: none }
   .sky:has(header p) h1 { translate: max(0rem, 24rem - 50vw) }
-  .sky:has(header.practicing) h1 { translate: min(0rem, 50vw - 23rem) }
+  .sky:has(header.practicing) h1 { translate: min(0rem, 50vw - 22.25rem) }
 }

@@ -1,8 +1,13 @@
 // figure/arrangement.stet proves that the patches fit the sand. These check that the styles follow
 // it, and leave it enough sand.
 import test_tabs { BoundingBox, BrowserTab, css, open_blank_tab, role, wait }
+import ./rules/anatomy { Limb }
+import ./rules/bird { Skill }
+import ./rules/levels { Level }
+import ./seeds { RandomSeeds, Seeds }
 import ./warden {
-  go_to_next_round, hurt_birds, kept_after, open_first_round, open_last_round, wait_for_replay,
+  choose, draw_flock, practice, go_to_next_round, hurt_birds, kept_after, open_first_round,
+  open_last_round, wait_for_replay,
 }
 
 with test_tabs
@@ -170,4 +175,79 @@ test "the field guide's slider and keys need scrolling only in the shortest wind
   tab.click("Field guide")
   cut_off = windows_that_cut_off(tab, ".fader, .keys", frame: "dialog")
   expect cut_off.filter(((_, height)) => height >= 420) == []
+}
+
+fn open_choices() -> BrowserTab {
+  tab = open_blank_tab()
+  tab.add_touch_screen()
+  tab.store(:local, "evening", kept_after(1))
+  tab.visit("/")
+  tab.set_frame_rate(20)
+  tab.click("Practice")
+  tab
+}
+
+fn scrolls(tab: BrowserTab, height: Int) -> Bool {
+  tab.bounding_box(css("main")).height > F64(height)
+}
+
+fn check_whole_screen(tab: BrowserTab, parts: Str) {
+  for (width, height) in sizes_between() {
+    check_parts(tab, "header > *, .headline > *, {parts}", width, height)
+    expect (width, height, scrolls(tab, height)) == (width, height, false)
+  }
+}
+
+test "the choices need no scrolling" {
+  set_time_limit(300s)
+  check_whole_screen(open_choices(), "label, legend, form button")
+}
+
+test "a paused practice flock fits the smallest windows, whatever its heading says" {
+  set_time_limit(300s)
+  tab = open_choices()
+  for limb in [none, some(Limb.leg), some(Limb.wing), some(Limb.neck)] {
+    for skill in Skill.all {
+      choose(tab, Level { birds: 6, dots: 12, skill, limb })
+      tab.click("Start")
+      tab.press("p")
+      for (width, height) in smallest_windows { check_ample_layout(tab, width, height, 6) }
+      tab.click("End practice")
+      tab.click("Practice again")
+    }
+  }
+}
+
+// This ends in the twelfth flock, with a wide tally and 12 dots. Its hurt bird is Cove.
+fn open_long_practice() -> BrowserTab {
+  tab = open_choices()
+  plan = Level { birds: 6, dots: 12, skill: :novice, limb: none }
+  choose(tab, plan)
+  tab.click("Dots follow my progress")
+  _ = practice(tab, plan, "yyyyyyyyyyy")
+  expect draw_flock(tab, "Next flock", plan, 16).hurt == 2
+  tab
+}
+
+test "a long practice's paused flock, replay and summary need no scrolling"
+    with Seeds = RandomSeeds {} {
+  set_time_limit(600s)
+  tab = open_long_practice()
+  tab.click("Pause")
+  expect tab.is_visible("Paused") and tab.is_visible("End practice")
+  for (width, height) in sizes_between() {
+    check_ample_layout(tab, width, height, 6)
+    expect not scrolls(tab, height)
+  }
+
+  tab.click("Rescue Cove")
+  wait_for_replay(tab)
+  for (width, height) in sizes_between() {
+    check_parts(tab, "header > *, {replay_parts}", width, height)
+  }
+
+  tab.click("End practice")
+  expect tab.texts(css(".summary dt")) == ["leg", "wing", "neck"]
+    and tab.count(css(".summary p")) == 1
+  check_whole_screen(tab, ".summary h2, .summary dl > *, .summary p, .summary button")
 }

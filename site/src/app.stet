@@ -28,6 +28,9 @@ claim never uses paint_lights except [
   Guide,
 ]
 
+// Practice saves only its choices, since the first two of these save nothing while there's one.
+claim never uses Storage.set except [game.keep_evening, game.rescue_in_evening, game.start_practice]
+
 view Page() {
   <main class="dark" on.keydown={keys.press(event)}>
     <div class="sky">

@@ -73,6 +73,8 @@ fn is_undecided() -> Bool { @screen == :flock and @verdict is none }
 
 // This saves the whole evening, so that two tabs' evenings can't be mixed.
 fn keep_evening() {
+  claim if old @practice is not none { Storage.set never called }
+
   if @practice is none { @kept.set(Kept.of(@evening, @time, @marked)) }
 }
 
@@ -132,8 +134,13 @@ pub fn rescue(place: Int) {
   if settle.running or (@time < settling_time and not @is_paused) { return }
   if edit @practice is some(session) {
     if session.rescue(place, @time) { @is_paused = false }
-    return
+  } else {
+    rescue_in_evening(place)
   }
+}
+
+fn rescue_in_evening(place: Int) {
+  proved require @practice is none
 
   if not @evening.rescue(place, @time) { return }
   @is_paused = false

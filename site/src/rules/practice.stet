@@ -101,6 +101,12 @@ pub fn Practice.next_flock(edit self, seed: Int) -> Bool {
 // Whether this flock and the one before were both right, with the same dots. Once a pair has taken
 // a dot away, the next flock can't pair with its second, so the count of two starts again.
 fn Practice.ends_a_pair(self, at: Int) -> Bool {
+  require 0 <= at < @attempts.size
+  claim result
+    == (at > 0 and every one in @attempts[at - 1..at + 1] {
+      one.rescue.picked == one.rescue.hurt and one.dots == @attempts[at].dots
+    })
+
   if at == 0 { return false }
   (first, second) = (@attempts[at - 1], @attempts[at])
   first.rescue.is_right() and second.rescue.is_right() and first.dots == second.dots
@@ -129,7 +135,10 @@ pub data Tally { right: Int, decided: Int }
 // Counts every decided flock, or just those whose picked bird favored this kind of joint.
 pub fn Practice.tally(self, limb: Limb? = none) -> Tally {
   claim 0 <= result.right <= result.decided
-  claim if limb is none { result.decided == @attempts.size }
+  claim result.decided == @attempts.count(one => limb is none or limb == one.limb)
+  claim result.right == @attempts.count(
+    one => (limb is none or limb == one.limb) and one.rescue.picked == one.rescue.hurt
+  )
 
   counted = @attempts.filter(attempt => limb is none or limb == attempt.limb)
   Tally { right: counted.count(attempt => attempt.rescue.is_right()), decided: counted.size }

@@ -39,7 +39,12 @@ pub view PracticeChoices(first: Choices) {
       <legend>"Actors"</legend>
       for skill in Skill.all {
         <label>
-          <input type="radio" name="skill" checked={@choices.plan.skill == skill} on.change={@choices.plan.skill = skill}/>
+          <input
+            type="radio"
+            name="skill"
+            checked={@choices.plan.skill == skill}
+            on.change={@choices.plan.skill = skill}
+          />
           <span>{skill.name} " " <small>"slips {words.how_often(skill)}"</small></span>
         </label>
       }

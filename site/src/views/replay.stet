@@ -45,7 +45,13 @@ pub view Replay(first: Int) {
       />
     </tabs.Panel>
     <button class="primary onward" autofocus on.click={game.go_on()}>
-      if game.practice is not none { "Next flock" } else if game.evening.is_over() { "See your log" } else { "Next round" }
+      if game.practice is not none {
+        "Next flock"
+      } else if game.evening.is_over() {
+        "See your log"
+      } else {
+        "Next round"
+      }
       <Icon name={icons.arrow_right}/>
     </button>
   </section>

@@ -218,3 +218,10 @@ test "damaged or impossible choices give way to the first ones" {
     expect chosen(tab) == shown and tab.count(role(:alert)) == 0
   }
 }
+
+test "random practice never breaks the page" {
+  set_time_limit(120s)
+  tab = open_choices()
+  tab.click("Start")
+  tab.run_random_steps(40)
+}

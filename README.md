@@ -43,16 +43,17 @@ It's a web page on 2D canvases, written in Stet. Stet's pages are experimental, 
 ## Playing
 
 - Click the bird that needs help. **Acting** marks one that you've ruled out, and costs nothing.
-- The feathers then come back. The replay slows down each bird's telltale stride, with a protractor on the joint and a chart of its bend, and you can scrub through it.
+- The feathers then come back. The replay slows down each bird's telltale stride, with a protractor on the joint and a chart of its bend, and you can scrub through it, or slide from its feathers back to its dots.
 - An evening is eight rounds, from two birds with 12 dots each to six birds with 3.
 - The birds repeat a 12-second lap. The right bird earns three stars in the first 24 seconds, two in the next 24, and then one. A wrong one earns none. The clock stops during a pause, in the field guide and in a hidden tab.
 - A bird's initial marks it, Shift and its initial rescues it, P pauses, and ? opens the field guide.
 - A rescue in a round's first half second is taken for a stray double click and ignored, unless you've paused. So is one in the half second after Carry on, unless you've resumed.
+- **Practice** deals flock after flock of your choosing, until you press End practice in the top bar.
 - Your best evening is kept in the browser, and so is the one in progress. A link with `?beach=7` always has the same birds.
 
 ## The rules that it keeps
 
-No proof reaches the views, the styles or the browser. So each rule is proved as far as it can be, and tested from there to the screen.
+No proof reaches the views, the styles or the browser. So each rule is proved as far as it can be, and tested from there to the screen. What's proved of a flock, a bird or a painter holds in practice too.
 
 **Each round has exactly one hurt bird, whose joint never goes past its limit.**
 
@@ -72,7 +73,7 @@ No proof reaches the views, the styles or the browser. So each rule is proved as
 
 - Proved: each round has fewer dots than the one before. None is chosen twice, and they include the three that make the favored joint's angle. Asked for a bird without feathers, the painter draws one disc for each of those dots, where the pose puts it, and lights no others. That proof assumes that Stet's page runtime behaves as its model says.
 - Only tested: that those are the right three for each joint, that the page asks for the right bird and time, and that the discs land on the right pixels. Over two evenings, which have an actor for every joint that each round can deal, each bird's dots are read back at its telltale stride, and counted against the figure in the top bar.
-- Proved: the log's painter lights a missed bird with just the dots that it had in its round, and a rescued one with none. No other screen can light a bird, except the first screen and the field guide, whose birds belong to no round. That each entry is given its own round is only tested.
+- Proved: the log's painter lights a missed bird with just the dots that it had in its round, and a rescued one with none. The replay's painter lights a bird with just its flock's dots unless it's all in feathers, and always draws the protractor. No other screen can light a bird, except the first screen and the field guide, whose birds belong to no round. That each entry and each replay is given its own flock is only tested, and so is the slider.
 
 **Nothing but a slip tells the birds apart.**
 
@@ -83,7 +84,7 @@ No proof reaches the views, the styles or the browser. So each rule is proved as
 
 - Proved: the rows and columns that are chosen have a place for every bird, and fit the sand. They leave patches of 220 by 64 on any sand that's at least 320 by 384, 440 by 312 or 640 by 192. They leave 160 by 48 on any that's 160 wide and has the least height that the page asks for.
 - Only tested: that the styles follow that choice, and leave that much sand. No patch, name or button is cut off or overlaps another, at 12 window sizes in every round and over 150 in the last. That's with the test machine's fonts, at their usual size.
-- Only tested: at the last round's sizes, the replay's verdict, bird and next button need no scrolling. Nor do the first screen's bird and buttons, whatever is kept, or the field guide's birds and words. The replay's chart and tabs, and the log, may need it, and so may the guide's slider in a window under 420 high.
+- Only tested: at the last round's sizes, the replay's verdict, bird, Dots to Feathers slider and next button need no scrolling, and none covers another. Nor do the first screen, whatever is kept, the field guide's birds and words, or a practice's choices, paused flock of six and summary. "Paused" covers nothing and moves no patch. The replay's chart and tabs, and the log, may need it, and so may the guide's slider in a window under 420 high.
 - Only tested: every dot stays inside its patch. In screenshots of each round, every dot stands out from the sand and nothing else on a patch does, whether the bird is unmarked, marked or paused.
 
 **A round is scored once.**
@@ -95,18 +96,27 @@ No proof reaches the views, the styles or the browser. So each rule is proved as
 - Proved: the record that's made of any evening gives back that same evening, with its birds, rescues and stars, unless a link names another beach. No record gives an evening that skips a round, scores one twice, or rescues or marks a bird that wasn't there. A clock that's in the same second as its last save is less than a second ahead of it, and has the same stars on offer.
 - Only tested: that the page saves at those moments, that the text reads back, and that Carry on restores the clock and the marks and opens the right screen. So are two tabs, a double click, and a browser that can't save.
 
+**Practice is as it was chosen, and leaves the evening alone.**
+
+- Proved: each flock has the chosen birds, joint and actors. It's scored once, as right just when the hurt bird was picked, and its rescue changes neither its birds nor its dots.
+- Proved: the first flock has the chosen dots, and so do the rest unless they follow. If they do, a miss adds one, and two right in a row with the same dots take one away, between 3 and 12. That this is the owner's count of two is only tested, for every start and every eight answers.
+- Proved: the tally and its split count the decided flocks, by the picked bird's joint, and the fewest dots are those of the lowest pair of right flocks in a row that had the same dots.
+- Proved: only three functions save anything. One is for the choices, and the other two save nothing during a practice. That proof assumes that Stet's page runtime behaves as its model says. That Carry on and the log are the same afterward is only tested.
+- Only tested: that the choices are shown, saved and filled in, that a flock is drawn afresh and isn't an evening's, and that the top bar and the summary show those figures. Practice draws from a stream of random numbers that no round uses, so it could match an evening's flock only by chance.
+
 The slow motion, the feathers, the protractor, the chart, the clock, the words, the controls, the total of stars and the saved best are only tested. What's kept is checked each time that it's read, and no other rule above rests on a check at run time. No test says how hard a slip is for a person to notice, and nobody has playtested the difficulty.
 
 ## The code
 
 | In site/src | |
 |-|-|
-| rules/ | Joints, routines, birds, rounds, scoring and the kept evening, with their claims. Bends are whole numbers. |
+| rules/ | Joints, routines, birds, rounds, scoring, practice and the kept evening, with their claims. Bends are whole numbers. |
 | figure/ | Turns bends into a skeleton's points, arranges the flock, and sets the replay's pace. |
 | paint/ | Draws dots, feathers, scenery and the chart. |
 | views/ | The screens, each with its styles. |
 | game.stet | The state, what the warden can do to it, and when it's saved. |
+| seeds.stet | Where practice flocks get their random numbers, which a test can settle. |
 
 A Stet test can't read a screenshot, so site/host/screenshots.mjs does that for site/src/visibility.tests, which test/visibility.sh runs. It's no part of the page.
 
-The page uses Stet's look, icons, tabs, dialog and shortcuts. It leaves out extra/data_table, since the closing log is a gallery of moving birds and not a table, and tooltips, since a popup could cover a slip. The field guide gives the keys in one sentence, where the shortcuts' help sheet would have two rows for each bird.
+The page uses Stet's look, icons, tabs, dialog and shortcuts. It leaves out extra/data_table, since the closing log is a gallery of moving birds and a practice's summary is three figures, and tooltips, since a popup could cover a slip. Practice's choices are too few to need a combobox, and each slider has one thumb, so those are the browser's own controls. The field guide gives the keys in one sentence, where the shortcuts' help sheet would have two rows for each bird.

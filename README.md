@@ -23,12 +23,22 @@ It's a web page on 2D canvases, written in Stet. Stet's pages are experimental, 
 
 **Practice leaves the evening alone.** It never changes the kept evening, its clock, marks or stars, or the best evening. Whatever the choices, a practice flock keeps a round's rules: it has exactly one hurt bird and is scored once, and every actor slips in view in every lap, with the dots that show it lit.
 
-- The first screen and the log offer **Practice**. Its choices are the joint, 2 to 6 birds, 3 to 12 dots, the actors' skill, and whether the dots follow your progress. At first they're any joint, 3, 8, novice and on. Those last started with outlast a reload, unless they're damaged or impossible.
-- A missed round in the log offers **Practice this**, which fills in its birds, dots and actors, and the kind of joint that the picked actor favored. Whether the dots follow stays as it was last started.
+- The first screen and the log offer **Practice**. Its choices are the joint, 2 to 6 birds, 3 to 12 dots, the actors' skill, whether the dots follow your progress, and Tall grass. At first they're any joint, 3, 8, novice, on and off. Those last started with outlast a reload, unless they're damaged or impossible. Choices that were saved before there was any grass still count, with the grass off.
+- A missed round in the log offers **Practice this**, which fills in its birds, dots and actors, and the kind of joint that the picked actor favored. Both switches stay as they were last started.
 - Each flock is drawn afresh, link or no link, and is never an evening's dealt again. It plays as a round does, with a tally in place of stars and a countdown.
 - When the dots follow, two right in a row take one from the next flock and a miss adds one, between 3 and 12. After either, the count of two starts again. A flock's dots never change once it's dealt.
 - **End practice** leaves out an undecided flock. The summary gives the tally, the same for each kind of joint that a picked bird favored, and the fewest dots that two right flocks in a row both had, if any.
 - Done and Back return to the screen that practice was opened from. A reload ends practice, and opens the first screen.
+
+**Tall grass hides dots, but never the telltale stride.** With that switch on, each patch of a practice flock has one tuft in front of its bird. An evening never has any, and nor does a replay.
+
+- A tuft is a tenth as wide as the patch's sand, and as tall as a standing bird. It looks like grass at dusk, and never like a dot.
+- It stands on the bird's way, so the bird passes behind it going out and coming back. It's never in the same place as the tuft before it in the flock, or as its patch's tuft in the flock before. It stays put once the flock is dealt.
+- A dot can't be seen while it's behind the tuft, and the top bar still gives the flock's full number. A click on the tuft is a click on its patch. The grass fades as the feathers come back.
+- Every actor still has to slip in view. So for a fifth of a second on each side of a bird's telltale stride, the three dots that show it are clear of the tuft. Any other slips that it makes may be hidden.
+- A hurt bird's tuft is placed just as an actor's is, so the grass gives nothing away.
+
+**No word lies over the sun,** on any screen. Where the heading's words could reach it, the sun is smaller and the horizon lower, so that it sets below them.
 
 **Every replay can be seen in dots.** Its slider opens at Feathers. At Dots, the bird has just the dots that it had in its flock, under the protractor. Moving it doesn't disturb the playback, and it keeps its place from one bird's tab to another's.
 

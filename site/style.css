@@ -39,8 +39,16 @@ main {
 
 .backdrop { z-index: -1 }
 
+/* No word comes into this strip but "Paused", which is far to the left of the sun. */
+.sky { --shore: clamp(2.6rem, 8dvh, 5rem) }
+.sun-room { position: absolute; bottom: 0; height: var(--shore) }
+
+/* In a wide window the headline can't reach the sun, which only has to stay below the top bar. */
+@media (min-width: 76rem) {
+  .sun-room { top: 2.75rem; height: auto }
+}
+
 .headline {
-  --shore: clamp(2.6rem, 8dvh, 5rem);
   margin: auto;
   padding: 0 1rem var(--shore);
   max-width: 50rem;
@@ -73,11 +81,11 @@ main {
 /* On a short screen, the sky gives way to the birds. */
 @media (max-height: 44rem) {
   main { grid-template-rows: minmax(24dvh, auto) 1fr }
-  .headline { --shore: 2rem }
+  .sky { --shore: 2rem }
 }
 
 @media (max-height: 37rem) {
-  .headline { --shore: 1.25rem }
+  .sky { --shore: 1.25rem }
 }
 
 /* The title moves up into the top bar, and steps aside if the score or a button would reach it. */

@@ -5,12 +5,15 @@ import random
 import ../figure/point { Point, mix }
 import ./surface { Surface, disc, glow, line, oval, polygon }
 
-// The horizon's distance from the top of the sky's canvas, as a share of its height.
-const horizon = 0.8
+// The horizon's least distance from the top of the sky's canvas, as a share of its height.
+const highest_horizon = 0.8
 const wet_sand = "#211d38"
 
-pub fn paint_sky(surface: Surface, darkness: F64) {
-  sea_top = surface.height * horizon
+// The sun keeps to a strip along the bottom that's `sun_room` high, since there may be words above.
+pub fn paint_sky(surface: Surface, darkness: F64, sun_room: F64) {
+  radius = min(min(surface.height * 0.11, surface.width * 0.04), sun_room / 3.0)
+  highest_sun = surface.height - sun_room + radius + 1.0
+  sea_top = max(surface.height * highest_horizon, highest_sun + 0.5 * radius)
   wash(surface, 0.0, sea_top, [
     shade([24, 24, 66], [6, 8, 24], darkness),
     shade([58, 40, 92], [11, 14, 38], darkness),
@@ -18,19 +21,18 @@ pub fn paint_sky(surface: Surface, darkness: F64) {
     shade([226, 118, 92], [52, 42, 86], darkness),
   ])
 
-  paint_stars(surface, darkness)
-  radius = min(surface.height * 0.11, surface.width * 0.04)
+  paint_stars(surface, sea_top, darkness)
   sun = Point { x: surface.width * 0.86, y: sea_top + radius * mix(-0.5, 2.4, darkness) }
   glow(surface.pen, sun, radius * 9.0, "255 160 90", mix(0.75, 0.12, darkness))
   disc(surface.pen, sun, radius, shade([255, 222, 160], [255, 96, 70], darkness))
-  paint_headland(surface)
+  paint_headland(surface, sea_top)
   wash(surface, sea_top, surface.height, [
     shade([112, 70, 112], [28, 28, 64], darkness),
     shade([44, 42, 88], [18, 20, 48], darkness),
   ])
 
-  paint_glitter(surface, sun.x, darkness)
-  paint_shore(surface)
+  paint_glitter(surface, sea_top, sun.x, darkness)
+  paint_shore(surface, sea_top)
 }
 
 pub fn paint_sand(surface: Surface) {
@@ -46,18 +48,18 @@ pub fn paint_sand(surface: Surface) {
   for x in [0.0, 0.035, 0.965, 1.0] { paint_grass(surface, x * surface.width, edit rng) }
 }
 
-fn paint_stars(surface: Surface, darkness: F64) {
+fn paint_stars(surface: Surface, sea_top: F64, darkness: F64) {
   var rng = random.new(1)
   for _ in 0..(surface.width / 10.0).to_int_clamped() {
     lowness = rng.float()
-    star = Point { x: rng.float() * surface.width, y: lowness * horizon * surface.height }
+    star = Point { x: rng.float() * surface.width, y: lowness * sea_top }
     brightness = mix(0.25, 0.8, darkness) * (1.0 - lowness) * rng.float()
     disc(surface.pen, star, 0.5 + 0.6 * rng.float(), "rgb(225 228 255 / {brightness})")
   }
 }
 
-fn paint_headland(surface: Surface) {
-  foot = Point { y: surface.height * horizon + 1.0 }
+fn paint_headland(surface: Surface, sea_top: F64) {
+  foot = Point { y: sea_top + 1.0 }
   scale = min(surface.height / 230.0, surface.width / 1100.0)
   cliff = [(0, 0), (0, 30), (40, 33), (95, 27), (128, 25), (146, 11), (190, 6), (250, 0)]
   tower = [
@@ -75,7 +77,7 @@ fn paint_headland(surface: Surface) {
   glow(surface.pen, foot + Point { x: 106.0, y: -57.0 } * scale, 12.0 * scale, "255 240 200", 0.9)
 }
 
-fn paint_glitter(surface: Surface, sun_x: F64, darkness: F64) {
+fn paint_glitter(surface: Surface, sea_top: F64, sun_x: F64, darkness: F64) {
   var rng = random.new(2)
   for _ in 0..170 {
     depth = rng.float()
@@ -86,20 +88,23 @@ fn paint_glitter(surface: Surface, sun_x: F64, darkness: F64) {
       rng.float() * surface.width
     }
 
-    ripple = Point { x, y: surface.height * mix(horizon + 0.005, 0.96, depth) }
+    ripple = Point { x, y: mix(sea_top, surface.height, mix(0.025, 0.8, depth)) }
     brightness = (if is_sunlit { 0.6 } else { 0.14 }) * mix(1.0, 0.15, darkness)
     oval(surface.pen, ripple, 5.0 + 18.0 * rng.float(), 0.6, "rgb(255 185 135 / {brightness})")
   }
 }
 
-fn paint_shore(surface: Surface) {
+fn paint_shore(surface: Surface, sea_top: F64) {
+  // The sand takes less of a narrow sea, so that it never reaches the horizon.
+  scale = min(1.0, (surface.height - sea_top) / 20.0)
   edge = List.filled_by(81, step => {
     x = surface.width * F64(step) / 80.0
-    Point { x, y: surface.height - 8.0 + 3.5 * (x / 130.0).sin() + 1.8 * (x / 47.0).sin() }
+    depth = 8.0 - 3.5 * (x / 130.0).sin() - 1.8 * (x / 47.0).sin()
+    Point { x, y: surface.height - depth * scale }
   })
 
   corners = [Point { x: surface.width, y: surface.height + 1.0 }, Point { y: surface.height + 1.0 }]
-  line(surface.pen, edge, 3.0, "rgb(205 185 225 / 0.35)")
+  line(surface.pen, edge, 3.0 * scale, "rgb(205 185 225 / 0.35)")
   polygon(surface.pen, edge + corners, wet_sand)
 }
 

@@ -7,20 +7,29 @@ import ../paint/surface { Surface }
 const fading_rate = 0.0003
 
 pub view Sky(darkness: F64) {
+  var sun_room = 0
+
+  fn follow_room(strip: HTMLElement) {
+    @sun_room = strip.client_height
+    ResizeObserver(_ => @sun_room = strip.client_height).observe(strip)
+  }
+
   fn follow(canvas: HTMLCanvasElement) {
-    var shown = darkness, size = (0, 0), last_frame = 0.0
+    var shown = darkness, size = (0, 0), room = 0, last_frame = 0.0
     loop {
       now = await Window.next_frame()
       most = (now - last_frame) * fading_rate
       last_frame = now
-      if shown == darkness and size == size_of(canvas) { continue }
+      if shown == darkness and size == size_of(canvas) and room == @sun_room { continue }
       shown = darkness.clamp(shown - most, shown + most)
       size = size_of(canvas)
-      if Surface.fresh(canvas) is some(surface) { paint_sky(surface, shown) }
+      room = @sun_room
+      if Surface.fresh(canvas) is some(surface) { paint_sky(surface, shown, F64(room)) }
     }
   }
 
   <canvas class="backdrop" aria-hidden="true" on.mount={await follow(element)}></canvas>
+  <div class="sun-room" on.mount={follow_room(element)}></div>
 }
 
 pub view Sand() {

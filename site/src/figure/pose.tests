@@ -1,7 +1,7 @@
 import ../rules/bird { Role, Skill }
 import ../rules/round { Round }
 import ../rules/routine { Crossing, Routine, Strain }
-import ../rules/samples { sample_bird }
+import ../rules/samples { crossings, sample_bird }
 
 // Measures a hinge from its three dots alone, as a player with a protractor would.
 fn measured_angle(pose: Pose, joint: Joint) -> F64 {
@@ -121,7 +121,6 @@ fn slip_in_pixels(actor: Bird) -> F64 {
 test "every actor's slip is 6 pixels or more on the smallest patch, and a better one's is no larger" (
   head_start: LapTime,
 ) {
-  crossings = List.filled_by(12, at => Crossing { dash_at: at % 4, peck_at: (at + 1 + at / 4) % 4 })
   for out in crossings {
     for back in crossings {
       routine = Routine { out, back, head_start }

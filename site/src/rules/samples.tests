@@ -9,3 +9,7 @@ pub fn sample_bird(role: Role, favored: Joint, strain: Strain = :dash) -> Bird {
   back = Crossing { dash_at: 2, peck_at: 0 }
   Bird { role, favored, strain, routine: Routine { out, back } }
 }
+
+// Every order of moves.
+pub const crossings =
+  List.filled_by(12, at => Crossing { dash_at: at % 4, peck_at: (at + 1 + at / 4) % 4 })

@@ -2,6 +2,7 @@
 import json { Json }
 import router
 import storage
+import ./figure/grass { Tuft }
 import ./frames { Frames }
 import ./rules/evening { Evening, Rescue }
 import ./rules/kept { Kept, is_same_second }
@@ -30,6 +31,9 @@ var screen_before_practice = Screen.title
 // The flock that's being watched, and its rescue once that has been made.
 pub live round = @practice?.round else @evening.round
 pub live verdict = if @practice is some(session) { session.verdict() } else { @evening.verdict() }
+
+// The tuft on each bird's patch, if this flock has grass.
+pub live tufts: List<Tuft> = @practice?.tufts else []
 
 // The birds move by this clock, which is in milliseconds and starts again with each round.
 pub var time = 0

@@ -3,6 +3,7 @@ import test_tabs { BoundingBox, BrowserTab, TestColor, becomes_true, css, open_b
 import ./figure/point { Point }
 import ./figure/pose { Pose }
 import ./rules/levels { Level }
+import ./rules/practice { Choices, Practice }
 import ./rules/round { Round }
 import ./seeds { Seeds }
 import ./words { names }
@@ -73,6 +74,14 @@ pub fn draw_flock(tab: BrowserTab, button: Str, plan: Level, seed: Int) -> Round
   Seeds.draw.answer_next(seed)
   tab.click(button)
   Round.draw(plan, seed)
+}
+
+// Turns the grass on and starts, settling which flock and tufts the page draws.
+pub fn start_in_grass(tab: BrowserTab, plan: Level, seed: Int) -> Practice {
+  choose(tab, plan)
+  tab.click("Tall grass")
+  _ = draw_flock(tab, "Start", plan, seed)
+  Practice(Choices { plan, dots_follow: true, has_grass: true }, seed)
 }
 
 // Plays a flock for each y or n, being right or wrong, and ends in the last one's replay. This

@@ -1,12 +1,13 @@
 // Practice: one flock after another, as the warden has chosen them, with one rescue in each.
 import json { Json }
+import ../figure/grass { Tuft, plant }
 import ./anatomy { DotCount, Limb, fewest_dots, most_dots }
 import ./evening { Evening, Rescue }
 import ./levels { Level, RoundIndex, level }
 import ./round { Round }
 
 // If `dots_follow` the warden's progress, the plan's dots are only those of the first flock.
-pub data Choices { plan: Level, dots_follow: Bool }
+pub data Choices { plan: Level, dots_follow: Bool, has_grass: Bool = false }
 pub Choices is Json
 
 pub const first_choices = Choices {
@@ -29,6 +30,7 @@ pub type Practice {
   pub readonly choices: Choices,
   pub readonly index: Int,
   pub readonly round: Round,
+  pub readonly tufts: List<Tuft>,
   pub readonly attempts: List<Attempt>,
 }
   // No flock is skipped, and none is scored twice.
@@ -42,7 +44,9 @@ pub fn Practice.new(choices: Choices, seed: Int) -> Practice {
   claim result.choices == choices and result.attempts.is_empty()
   claim result.round.dot_count == choices.plan.dots
 
-  Practice { choices, index: 0, round: Round.draw(choices.plan, seed), attempts: [] }
+  round = Round.draw(choices.plan, seed)
+  tufts = if choices.has_grass { plant(round.birds, seed, []) } else { [] }
+  Practice { choices, index: 0, round, tufts, attempts: [] }
 }
 
 // This flock's rescue, once it has been made.
@@ -94,6 +98,7 @@ pub fn Practice.next_flock(edit self, seed: Int) -> Bool {
   }
 
   @round = Round.draw(Level { ..@choices.plan, dots }, seed)
+  if @choices.has_grass { @tufts = plant(@round.birds, seed, @tufts) }
   @index += 1
   true
 }

@@ -83,3 +83,14 @@ test "the dots agree with a plain count of two, from every start and for every e
     expect play(dots, dots_follow, answers) == model(dots, dots_follow, answers)
   }
 }
+
+test "the grass changes nothing but the tufts" (plan: Level, dots_follow: Bool, picks: (u8, u8)) {
+  var bare = Practice(Choices { plan, dots_follow }, 0)
+  var grassy = Practice(Choices { plan, dots_follow, has_grass: true }, 0)
+  for seed, pick in [picks.0, picks.1] {
+    expect bare.rescue(pick % plan.birds, 0) and grassy.rescue(pick % plan.birds, 0)
+    expect bare.next_flock(seed) and grassy.next_flock(seed)
+    expect grassy.round == bare.round and grassy.attempts == bare.attempts
+    expect bare.tufts == [] and grassy.tufts.size == plan.birds
+  }
+}

@@ -10,7 +10,7 @@
 }
 
 .flock-plan { display: grid; grid-template-columns: repeat(3, minmax(0, 1fr)); align-content: start; gap: 0.5rem }
-.follow { grid-column: 1 / -1 }
+.option { grid-column: 1 / -1 }
 
 fieldset { display: grid; gap: 0.25rem; margin: 0; padding: 0; border: 0 }
 fieldset span { line-height: 1.25 }

@@ -30,9 +30,13 @@ pub view PracticeChoices(first: Choices) {
           for count in fewest_dots..=most_dots { <option value="{count}">"{count}"</option> }
         </select>
       </label>
-      <label class="follow">
+      <label class="option">
         <input type="checkbox" role="switch" checked={edit @choices.dots_follow}/>
         "Dots follow my progress"
+      </label>
+      <label class="option">
+        <input type="checkbox" role="switch" checked={edit @choices.has_grass}/>
+        "Tall grass"
       </label>
     </div>
     <fieldset>

@@ -69,12 +69,13 @@ fn measure(element: HTMLElement) -> Area {
 
 view Suspect(place: Int, bird: Bird) {
   live name = names[place]
+  live tuft = game.tufts.get(place)
   live is_marked = game.marked.has(place)
   live is_open = game.verdict is none
 
   <li class.open={@is_open} class.marked={@is_open and @is_marked}>
     <div class="picture" role="presentation" on.click={game.rescue(place)}>
-      <Animation on.frame={paint_patch(value, game.round, place, game.time, @plumage)}/>
+      <Animation on.frame={paint_patch(value, game.round, place, @tuft, game.time, @plumage)}/>
     </div>
     <div class="tag">
       <h2>{@name}</h2>

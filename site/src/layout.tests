@@ -7,7 +7,7 @@ import ./rules/levels { Level }
 import ./seeds { RandomSeeds, Seeds }
 import ./warden {
   choose, draw_flock, practice, go_to_next_round, hurt_birds, kept_after, open_first_round,
-  open_last_round, wait_for_replay,
+  open_last_round, start_in_grass, wait_for_replay,
 }
 
 with test_tabs
@@ -216,6 +216,19 @@ test "a paused practice flock fits the smallest windows, whatever its heading sa
       tab.click("Practice again")
     }
   }
+}
+
+test "a flock of six in the grass needs no scrolling, and has no word over the sun"
+    with Seeds = RandomSeeds {} {
+  set_time_limit(120s)
+  tab = open_choices()
+  _ = start_in_grass(tab, Level { birds: 6, dots: 12, skill: :novice, limb: none }, 1)
+  for (width, height) in smallest_windows[..] + other_windows {
+    check_ample_layout(tab, width, height, 6)
+    expect not scrolls(tab, height)
+  }
+
+  check_sun(tab, smallest_windows)
 }
 
 // This ends in the twelfth flock, with a wide tally and 12 dots. Its hurt bird is Cove.

@@ -1,16 +1,16 @@
 // Practice with Tall grass on, read back from the patches' canvases.
 import test_tabs { BrowserTab, TestColor, css, open_tab, wait }
 import ./figure/grass { Tuft }
+import ./figure/playhead { round_time }
 import ./figure/point { Point }
 import ./figure/pose { Pose }
-import ./rules/anatomy { Dot }
+import ./rules/anatomy { Dot, Limb }
 import ./rules/levels { Level }
 import ./seeds { RandomSeeds, Seeds }
 import ./warden {
-  choose, chosen, colors_in_patch, go_to_next_round, is_light, patch, pixel_in_patch, progress,
-  shows_flock, start_in_grass, wait_for_replay,
+  choose, chosen, colors_in_patch, draw_flock, go_to_next_round, is_light, open_first_round, patch,
+  pixel_in_patch, progress, shows_flock, start_in_grass, wait_for_replay,
 }
-import ./words { names }
 
 with test_tabs
 with Seeds = RandomSeeds {}
@@ -148,4 +148,123 @@ test "a click on a tuft rescues its bird, and the grass fades as the feathers co
 
   expect opacities[0] > opacities[1] > opacities[2] > opacities[3] and opacities[3] == 0
   check_bare(tab, 6)
+}
+
+test "the replay has no grass, and at Dots it has even the dots that the tuft hid" {
+  set_time_limit(120s)
+  tab = open_choices()
+  practice = start_in_grass(tab, six_birds, 1)
+  (bird, tuft) = (practice.round.birds[0], practice.tufts[0])
+  wait(1s)
+  tab.click("Rescue Ash")
+  wait_for_replay(tab)
+  playhead = try List.filled_by(600, step => 20 * step).first_where(at => {
+    time = round_time(bird, at)
+    bird.routine.move(time) == :walk and (Pose(bird, time).hip.x - tuft.x()).abs() < 10.0
+  })
+
+  tab.type("Replay position", "{playhead}")
+  tab.type("Feathers", "0")
+  wait(400ms)
+  pose = Pose(bird, round_time(bird, playhead))
+  canvas = css(".close-up canvas")
+  box = tab.bounding_box(canvas)
+
+  // The camera follows the hip, and takes in 170 units, with the sand 148 down.
+  scale = box.height / 170.0
+  for dot in Dot.all {
+    // The protractor covers a dot's middle, and may tint its rim or cross it above or below.
+    expect [-3.35, 3.35].any(down => {
+      rim = (pose.dot(dot) + Point { x: -pose.hip.x, y: 148.0 + down }) * scale
+      color = tab.color_at(canvas, box.width / 2.0 + rim.x, rim.y)
+      color.a > 240 and color.r > 200 and color.b > 200
+    })
+  }
+
+  for x in -30..30 {
+    expect not is_grass(tab.color_at(canvas, box.width / 2.0 + F64(x) * scale, 88.0 * scale))
+  }
+}
+
+test "in the grass, each bird's hinge is still lit through its telltale stride, lap after lap" {
+  set_time_limit(300s)
+  tab = open_choices()
+  tab.resize(640, 320)
+  plan = Level { birds: 6, dots: 3, skill: :master, limb: some(each(Limb.all)) }
+  birds = start_in_grass(tab, plan, 1).round.birds
+  var looks = List<(Int, Int)>(), time = 0
+  for place, bird in birds {
+    due = bird.telltale() / 50 * 50
+    for later in [50, 200, 11_850, 12_000] { looks.push((due + later, place)) }
+  }
+
+  for (due, place) in looks.sorted() {
+    wait(Duration.from_ms(due - time))
+    time = due
+    (pose, hinge) = (Pose(birds[place], due), birds[place].favored.hinge())
+    dots = [hinge.anchor, hinge.pivot, hinge.tip].map(dot => pose.dot(dot))
+
+    // On so small a patch, a dot's middle pixel takes in some of its halo.
+    expect colors_in_patch(tab, patch(place), dots).all(color => color.a > 220 and color.g > 220)
+  }
+}
+
+test "choices from before the grass still count, and the switch is kept only by Start" {
+  tab = open_choices()
+  tab.store(
+    :local,
+    "practice",
+    `{"plan":{"birds":2,"dots":12,"skill":"practiced","limb":"leg"},"dots_follow":false}`,
+  )
+  tab.reload()
+  for way_out in ["Back", "Start"] {
+    tab.click("Practice")
+    expect chosen(tab) == "leg 2 12 practiced off" and not tab.is_checked("Tall grass")
+    tab.click("Tall grass")
+    tab.click(way_out)
+  }
+
+  tab.reload()
+  tab.click("Practice")
+  expect chosen(tab) == "leg 2 12 practiced off" and tab.is_checked("Tall grass")
+}
+
+test "turning the grass off again leaves the patches bare" {
+  tab = open_choices()
+  _ = start_in_grass(tab, six_birds, 1)
+  tab.click("End practice")
+  tab.click("Practice again")
+  expect tab.is_checked("Tall grass")
+  tab.click("Tall grass")
+  round = draw_flock(tab, "Start", six_birds, 1)
+  wait(1s)
+  expect shows_flock(tab, round, 1000)
+  check_bare(tab, 6)
+}
+
+test "an evening has no grass after a practice that had, and Practice this leaves it on" {
+  set_time_limit(300s)
+  tab = open_first_round()
+  tab.click("Rescue Bay")
+  go_to_next_round(tab)
+  tab.reload()
+  tab.set_frame_rate(20)
+  tab.click("Practice")
+  practice = start_in_grass(tab, six_birds, 1)
+  wait(1s)
+  check_tufts(tab, practice.tufts)
+  for button in ["End practice", "Done", "Carry on: round 2"] { tab.click(button) }
+  wait(100ms)
+  expect progress(tab) == ["Round 2 of 8", "11 dots", "3 stars"]
+  check_bare(tab, 3)
+
+  for name in ["Cove", "Cove", "Ash", "Dune", "Cove", "Cove", "Dune"] {
+    wait(1s)
+    tab.click("Rescue {name}")
+    wait_for_replay(tab)
+    tab.click(css(".onward"))
+  }
+
+  tab.click("Practice this, round 4")
+  expect chosen(tab) == "wing 4 9 practiced on" and tab.is_checked("Tall grass")
 }

@@ -3,11 +3,16 @@
 //
 // A plain `stet test` may not start the program that reads them, so `browser_only` leaves these out
 // of it, and test/visibility.sh runs them.
-import test_tabs { BrowserTab, browser_only, wait }
+import test_tabs { BrowserTab, browser_only, open_tab, wait }
+import ./figure/grass { Tuft }
 import ./figure/point { Point }
 import ./figure/pose { Pose }
+import ./rules/levels { Level }
 import ./rules/round { Round }
-import ./warden { go_to_next_round, open_first_round, patch, pixel_in_patch, scale_of }
+import ./seeds { RandomSeeds, Seeds }
+import ./warden {
+  go_to_next_round, open_first_round, patch, pixel_in_patch, scale_of, start_in_grass,
+}
 import ./words { names }
 
 port Screenshots {
@@ -33,7 +38,13 @@ const windows = [
   (1280, 800),
 ]
 
-fn check_patch(tab: BrowserTab, round: Round, place: Int, time: Int, least: Int) {
+fn is_behind(tuft: Tuft?, place: Point, margin: F64) -> Bool {
+  tuft is some(grass)
+    and (place.x - grass.x()).abs() <= 26.5 + margin
+    and place.y >= -100.0 - margin
+}
+
+fn check_patch(tab: BrowserTab, round: Round, place: Int, time: Int, least: Int, tuft: Tuft?) {
   box = tab.bounding_box(patch(place))
 
   // The browser puts a canvas on the nearest whole pixel.
@@ -42,8 +53,11 @@ fn check_patch(tab: BrowserTab, round: Round, place: Int, time: Int, least: Int)
   levels = Screenshots.brightness(left, top, width, height)
 
   bird = round.birds[place]
-  dots = round.dots_of(bird).map(dot => pixel_in_patch(box, Pose(bird, time).dot(dot)))
-  for dot in dots {
+  places = round.dots_of(bird).map(dot => Pose(bird, time).dot(dot))
+  dots = places.filter(at => not is_behind(tuft, at, 0.0)).map(at => pixel_in_patch(box, at))
+
+  // A blade's tip may lean over a dot that's just beside the tuft, or just above it.
+  for dot in places.filter(at => not is_behind(tuft, at, 6.0)).map(at => pixel_in_patch(box, at)) {
     expect levels[dot.y.to_int_clamped() * width + dot.x.to_int_clamped()] >= least
   }
 
@@ -55,10 +69,12 @@ fn check_patch(tab: BrowserTab, round: Round, place: Int, time: Int, least: Int)
 }
 
 // If this fails, tmp/screenshots/window.png shows what it saw.
-fn check_window(tab: BrowserTab, round: Round, time: Int, least: Int) {
+fn check_window(tab: BrowserTab, round: Round, time: Int, least: Int, tufts: [Tuft] = []) {
   tab.screenshot("window")
   Screenshots.open("window")
-  for place in 0..round.birds.size { check_patch(tab, round, place, time, least) }
+  for place in 0..round.birds.size {
+    check_patch(tab, round, place, time, least, tufts.get(place))
+  }
 }
 
 test "each bird's dots show, and nothing else on its patch does, even once it's marked" {
@@ -83,5 +99,19 @@ test "each bird's dots show, and nothing else on its patch does, even once it's 
     tab.click("Rescue Ash")
     go_to_next_round(tab)
     wait(1s)
+  }
+}
+
+test "in the grass, only the dots that are clear of a tuft show" with Seeds = RandomSeeds {} {
+  browser_only()
+  set_time_limit(300s)
+  tab = open_tab("/")
+  tab.set_frame_rate(20)
+  tab.click("Practice")
+  practice = start_in_grass(tab, Level { birds: 6, dots: 12, skill: :novice, limb: none }, 1)
+  for index, (width, height) in windows {
+    tab.resize(width, height)
+    wait(1s)
+    check_window(tab, practice.round, 1000 * (index + 1), plain_dot, tufts: practice.tufts)
   }
 }

@@ -3,6 +3,7 @@ import ./game
 import ./keys
 import ./paint/lights { paint_lights }
 import ./paint/patch
+import ./paint/tuft { paint_tuft }
 import ./rules/levels { round_count }
 import ./seeds { RandomSeeds, Seeds }
 import ./views/backdrop { Sand, Sky }
@@ -27,6 +28,9 @@ claim never uses paint_lights except [
   Title,
   Guide,
 ]
+
+// Only a patch can have a tuft, so a replay never does.
+claim never uses paint_tuft except [patch.paint_patch]
 
 // Practice saves only its choices, since the first two of these save nothing while there's one.
 claim never uses Storage.set except [game.keep_evening, game.rescue_in_evening, game.start_practice]

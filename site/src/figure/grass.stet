@@ -1,5 +1,6 @@
 // Where a tuft of tall grass stands on a bird's patch, and what it hides.
 import random
+import ../rules/anatomy { Dot }
 import ../rules/bird { Bird, Role }
 import ../rules/levels { round_count }
 import ./point { Point }
@@ -17,8 +18,8 @@ const spot_gap = 9.0
 // A dot that's this far from a tuft keeps all of its halo.
 const clearance = 14.0
 
-// A stride is kept in view for this many glances on each side, which are 25 milliseconds apart.
-const glances = 8
+// A stride is kept in view for this many milliseconds on each side, and is checked at each glance.
+const stride_reach = 200
 const glance_gap = 25
 
 pub type Spot = Int where -last_spot <= it <= last_spot
@@ -32,39 +33,75 @@ pub fn Tuft.hides(self, place: Point) -> Bool {
   @distance_to(place) <= tuft_width / 2.0 and place.y >= -tuft_height
 }
 
-fn Tuft.is_clear_of(self, place: Point) -> Bool {
-  @distance_to(place) > tuft_width / 2.0 + clearance
+fn Tuft.is_clear_of(self, path: [Point]) -> Bool {
+  claim if result {
+    every place in path { not @hides(place) }
+  }
+
+  path.all(place => @distance_to(place) > tuft_width / 2.0 + clearance)
 }
 
 fn Tuft.distance_to(self, place: Point) -> F64 { (place.x - @x()).abs() }
 
-const roles: List<Role> = [:hurt, :actor(:novice), :actor(:practiced), :actor(:master)]
-
-// Where the three dots that show a slip go during the telltale stride. This takes in every role
-// that the bird might have, so the grass can't give its own away.
-fn stride_places(bird: Bird) -> List<Point> {
-  (hinge, due) = (bird.favored.hinge(), bird.telltale())
-  var places = List<Point>()
-  for role in roles {
-    for glance in -glances..=glances {
-      pose = Pose(Bird { ..bird, role }, due + glance * glance_gap)
-      places.extend([pose.dot(hinge.anchor), pose.dot(hinge.pivot), pose.dot(hinge.tip)])
-    }
-  }
-
-  places
+// No dot of the bird's hinge is hidden at its telltale stride, or at any glance in the 200
+// milliseconds before and after.
+pub spec fn Tuft.leaves_stride_in_view(self, bird: Bird) -> Bool {
+  hinge = bird.favored.hinge()
+  @leaves_in_view(bird, hinge.anchor)
+    and @leaves_in_view(bird, hinge.pivot)
+    and @leaves_in_view(bird, hinge.tip)
 }
 
-// The tufts that would leave this bird's telltale stride in view.
+spec fn Tuft.leaves_in_view(self, bird: Bird, dot: Dot) -> Bool {
+  every glance in 0..=16 {
+    not @hides(Pose(bird, bird.telltale() - 200 + 25 * glance).dot(dot))
+  }
+}
+
+// Those of `tufts` that stand clear of one dot, all through the telltale stride.
+fn clear_of_dot(tufts: [Tuft], bird: Bird, dot: Dot) -> List<Tuft> {
+  claim every tuft in result { tufts.has(tuft) and tuft.leaves_in_view(bird, dot) }
+
+  start = bird.telltale() - stride_reach
+  glances = 2 * stride_reach / glance_gap + 1
+  path = List.filled_by(glances, glance => Pose(bird, start + glance_gap * glance).dot(dot))
+  tufts.filter(tuft => tuft.is_clear_of(path))
+}
+
+const roles: List<Role> = [:hurt, :actor(:novice), :actor(:practiced), :actor(:master)]
+
+// The tufts that would leave this bird's telltale stride in view. This tries the bird in every
+// role, so the grass can't give its own away.
 fn fair_tufts(bird: Bird) -> List<Tuft> {
-  places = stride_places(bird)
-  List
-    .filled_by(2 * last_spot + 1, at => Tuft { spot: at - last_spot })
-    .filter(tuft => places.all(place => tuft.is_clear_of(place)))
+  claim every tuft in result { tuft.leaves_stride_in_view(bird) }
+
+  hinge = bird.favored.hinge()
+  var tufts = List.filled_by(2 * last_spot + 1, at => Tuft { spot: at - last_spot })
+  for at, role in roles {
+    invariant if roles[..at].has(bird.role) {
+      every tuft in tufts { tuft.leaves_stride_in_view(bird) }
+    }
+
+    cast = Bird { ..bird, role }
+    tufts = clear_of_dot(tufts, cast, hinge.anchor)
+    tufts = clear_of_dot(tufts, cast, hinge.pivot)
+    tufts = clear_of_dot(tufts, cast, hinge.tip)
+  }
+
+  tufts
+}
+
+// A tuft can stand in just the same places whether its bird is hurt or acting.
+pub proof fn grass_gives_nothing_away(bird: Bird) {
+  claim fair_tufts(bird) == fair_tufts(Bird { ..bird, role: :hurt })
 }
 
 // One tuft for each bird. `earlier` has those of the flock before, if there was one.
 pub fn plant(birds: [Bird], seed: Int, earlier: [Tuft]) -> List<Tuft> {
+  claim result.size == birds.size
+  claim every place, tuft in result { tuft.leaves_stride_in_view(birds[place]) }
+  claim every place, tuft in result { tuft != result.get(place - 1) and tuft != earlier.get(place) }
+
   // No flock is dealt from this stream, so a tuft owes nothing to the draw of the hurt bird.
   var rng = random.stream(seed, round_count + 1)
   var tufts = List<Tuft>()

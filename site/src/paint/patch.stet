@@ -30,6 +30,10 @@ pub fn paint_patch(
       and (plumage != 0.0 or brightness == 1.0)
   }
 
+  // A tuft is painted once, until the feathers are back.
+  claim paint_tuft.calls.size == if tuft is not none and plumage < 1.0 { 1 } else { 0 }
+  claim before paint_tuft(_, painted, _) { tuft == painted }
+
   pen = surface.pen
   scale = min(surface.width / patch_width, surface.height / (patch_above + patch_below))
   pen.translate(surface.width / 2.0, surface.height - patch_below * scale)
@@ -43,6 +47,13 @@ pub fn paint_patch(
 
 // A dot that's behind the tuft isn't painted at all, or it would glint between the blades.
 fn dots_in_view(dots: [Dot], pose: Pose, tuft: Tuft?) -> List<Dot> {
+  claim if tuft is none { result == dots }
+  claim if tuft is some(grass) {
+    every dot: Dot {
+      result.has(dot) == (dots.has(dot) and not grass.hides(pose.dot(dot)))
+    }
+  }
+
   grass = tuft else return dots
   dots.filter(dot => not grass.hides(pose.dot(dot)))
 }

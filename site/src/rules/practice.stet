@@ -38,6 +38,9 @@ pub type Practice {
   // Every flock is as it was chosen.
   claim @round.has_birds_of(@choices.plan)
   claim @choices.dots_follow or @round.dot_count == @choices.plan.dots
+  claim @tufts.size == if @choices.has_grass { @round.birds.size } else { 0 }
+  // The grass never hides a telltale stride.
+  claim every place, tuft in @tufts { tuft.leaves_stride_in_view(@round.birds[place]) }
   claim if @index < @attempts.size { @attempts[@index].dots == @round.dot_count }
 
 pub fn Practice.new(choices: Choices, seed: Int) -> Practice {
@@ -64,6 +67,7 @@ pub fn Practice.rescue(edit self, picked: Int, watched: Int) -> Bool {
   // Nothing else changes, so the replay has the flock's own birds and dots.
   claim if result { @attempts == old @attempts + [@attempts[@index]] }
   claim @choices == old @choices and @index == old @index and @round == old @round
+  claim @tufts == old @tufts
 
   if @verdict() is not none or not (0 <= picked < @round.birds.size) { return false }
   rescue = Rescue { picked, hurt: @round.hurt, watched }
@@ -77,6 +81,10 @@ pub fn Practice.next_flock(edit self, seed: Int) -> Bool {
   claim result == (old @index < @attempts.size)
   claim @attempts == old @attempts and @choices == old @choices
   claim if result { @index == old @index + 1 } else { identical(self, old self) }
+
+  claim if result {
+    every place, tuft in @tufts { tuft != (old @tufts)[place] }
+  }
 
   // A miss adds a dot, and two right in a row with the same dots take one away.
   spec had = old @round.dot_count

@@ -33,7 +33,7 @@ It's a web page on 2D canvases, written in Stet. Stet's pages are experimental, 
 **Tall grass hides dots, but never the telltale stride.** With that switch on, each patch of a practice flock has one tuft in front of its bird. An evening never has any, and nor does a replay.
 
 - A tuft is a tenth as wide as the patch's sand, and as tall as a standing bird. It looks like grass at dusk, and never like a dot.
-- It stands on the bird's way, so the bird passes behind it going out and coming back. It's never in the same place as the tuft before it in the flock, or as its patch's tuft in the flock before. It stays put once the flock is dealt.
+- It stands on the bird's way, so the bird passes behind it going out and coming back. Within a practice, it's never in the same place as the tuft before it in the flock, or as its patch's tuft in the flock before. It stays put once the flock is dealt.
 - A dot can't be seen while it's behind the tuft, and the top bar still gives the flock's full number. A click on the tuft is a click on its patch. The grass fades as the feathers come back.
 - Every actor still has to slip in view. So for a fifth of a second on each side of a bird's telltale stride, the three dots that show it are clear of the tuft. Any other slips that it makes may be hidden.
 - A hurt bird's tuft is placed just as an actor's is, so the grass gives nothing away.
@@ -58,7 +58,7 @@ It's a web page on 2D canvases, written in Stet. Stet's pages are experimental, 
 - The birds repeat a 12-second lap. The right bird earns three stars in the first 24 seconds, two in the next 24, and then one. A wrong one earns none. The clock stops during a pause, in the field guide and in a hidden tab.
 - A bird's initial marks it, Shift and its initial rescues it, P pauses, and ? opens the field guide.
 - A rescue in a round's first half second is taken for a stray double click and ignored, unless you've paused. So is one in the half second after Carry on, unless you've resumed.
-- **Practice** deals flock after flock of your choosing, until you press End practice in the top bar.
+- **Practice** deals flock after flock of your choosing, until you press End practice in the top bar. Turn on **Tall grass** to have each bird pass behind a tuft.
 - Your best evening is kept in the browser, and so is the one in progress. A link with `?beach=7` always has the same birds.
 
 ## The rules that it keeps
@@ -81,20 +81,30 @@ No proof reaches the views, the styles or the browser. So each rule is proved as
 
 **The dots that show the slip are always lit.**
 
-- Proved: each round has fewer dots than the one before. None is chosen twice, and they include the three that make the favored joint's angle. Asked for a bird without feathers, the painter draws one disc for each of those dots, where the pose puts it, and lights no others. That proof assumes that Stet's page runtime behaves as its model says.
+- Proved: each round has fewer dots than the one before. None is chosen twice, and they include the three that make the favored joint's angle. Asked for a bird without feathers, the painter draws one disc for each of those dots that isn't behind a tuft, where the pose puts it, and lights no others. That proof assumes that Stet's page runtime behaves as its model says.
 - Only tested: that those are the right three for each joint, that the page asks for the right bird and time, and that the discs land on the right pixels. Over two evenings, which have an actor for every joint that each round can deal, each bird's dots are read back at its telltale stride, and counted against the figure in the top bar.
 - Proved: the log's painter lights a missed bird with just the dots that it had in its round, and a rescued one with none. The replay's painter lights a bird with just its flock's dots unless it's all in feathers, and always draws the protractor. No other screen can light a bird, except the first screen and the field guide, whose birds belong to no round. That each entry and each replay is given its own flock is only tested, and so is the slider.
+
+**The grass hides dots, but never the telltale stride.**
+
+- Proved: a practice has one tuft for each bird if the switch is on, and none if it's off. A rescue moves none. Each is in a different place from the one before it, and from its patch's in the flock before.
+- Proved: in the first lap, no tuft hides any of the three dots of its bird's favored joint at the telltale stride, or at each 25 milliseconds for a fifth of a second before and after. A place is chosen only once it has passed that check.
+- Only tested, for every joint, role and order of moves: at least three places pass, and those dots are well clear at every millisecond between. Later laps repeat the first, and the dots are read back from the canvas in two of them.
+- Proved: the patch's painter leaves out just the dots that its tuft hides, and paints that tuft once until the feathers are back. No other painter draws one. That proof assumes that Stet's page runtime behaves as its model says.
+- Only tested: a tuft's size, and that the bird passes behind it both ways. So is that each patch is given its own tuft and an evening's none, that it stays put, fades and takes a click, and that it's too dull to pass for a dot.
 
 **Nothing but a slip tells the birds apart.**
 
 - Proved: an actor forgets only in a turn or a dash. At any other time, its bends and the places of all its dots are exactly what they'd be if it were hurt. It always has the same dots lit as if it were hurt.
-- Only tested: the deal gives hurt birds the same places, joints and routines as actors.
+- Proved: a tuft can stand in just the same places whether its bird is hurt or acting.
+- Only tested: the deal gives hurt birds the same places, joints and routines as actors, and a flock's tufts are the same whichever bird is hurt.
 
 **Every bird stays in view,** with a patch of at least 220 by 64 pixels, in a window that's at least 320 by 568, 440 by 500 or 640 by 320. In a smaller one, a patch shrinks as far as 160 by 48, and then the page scrolls. These sizes grow if the browser's text is enlarged.
 
 - Proved: the rows and columns that are chosen have a place for every bird, and fit the sand. They leave patches of 220 by 64 on any sand that's at least 320 by 384, 440 by 312 or 640 by 192. They leave 160 by 48 on any that's 160 wide and has the least height that the page asks for.
 - Only tested: that the styles follow that choice, and leave that much sand. No patch, name or button is cut off or overlaps another, at 12 window sizes in every round and over 150 in the last. That's with the test machine's fonts, at their usual size.
 - Only tested: at the last round's sizes, the replay's verdict, bird, Dots to Feathers slider and next button need no scrolling, and none covers another. Nor do the first screen, whatever is kept, the field guide's birds and words, or a practice's choices, paused flock of six and summary. "Paused" covers nothing and moves no patch. The replay's chart and tabs, and the log, may need it, and so may the guide's slider in a window under 420 high.
+- Only tested: no word of the top bar or the headline lies over the sun. It's found in its canvas at sunset, when it's highest: on seven screens in five windows, and in round 1 at over 150 sizes.
 - Only tested: every dot stays inside its patch. In screenshots of each round, every dot stands out from the sand and nothing else on a patch does, whether the bird is unmarked, marked or paused.
 
 **A round is scored once.**
@@ -121,8 +131,8 @@ The slow motion, the feathers, the protractor, the chart, the clock, the words, 
 | In site/src | |
 |-|-|
 | rules/ | Joints, routines, birds, rounds, scoring, practice and the kept evening, with their claims. Bends are whole numbers. |
-| figure/ | Turns bends into a skeleton's points, arranges the flock, and sets the replay's pace. |
-| paint/ | Draws dots, feathers, scenery and the chart. |
+| figure/ | Turns bends into a skeleton's points, arranges the flock, places the tufts, and sets the replay's pace. |
+| paint/ | Draws dots, feathers, tufts, scenery and the chart. |
 | views/ | The screens, each with its styles. |
 | game.stet | The state, what the warden can do to it, and when it's saved. |
 | seeds.stet | Where practice flocks get their random numbers, which a test can settle. |

@@ -104,7 +104,7 @@ No proof reaches the views, the styles or the browser. So each rule is proved as
 - Proved: the rows and columns that are chosen have a place for every bird, and fit the sand. They leave patches of 220 by 64 on any sand that's at least 320 by 384, 440 by 312 or 640 by 192. They leave 160 by 48 on any that's 160 wide and has the least height that the page asks for.
 - Only tested: that the styles follow that choice, and leave that much sand. No patch, name or button is cut off or overlaps another, at 12 window sizes in every round and over 150 in the last. That's with the test machine's fonts, at their usual size.
 - Only tested: at the last round's sizes, the replay's verdict, bird, Dots to Feathers slider and next button need no scrolling, and none covers another. Nor do the first screen, whatever is kept, the field guide's birds and words, or a practice's choices, paused flock of six and summary. "Paused" covers nothing and moves no patch. The replay's chart and tabs, and the log, may need it, and so may the guide's slider in a window under 420 high.
-- Only tested: no word of the top bar or the headline lies over the sun. It's found in its canvas at sunset, when it's highest: on seven screens in five windows, and in round 1 at over 150 sizes.
+- Only tested: no word of the top bar or the headline lies over the sun. It's found in its canvas at sunset, when it's highest: on six screens in five windows, and in round 1 at over 150 sizes.
 - Only tested: every dot stays inside its patch. In screenshots of each round, every dot stands out from the sand and nothing else on a patch does, whether the bird is unmarked, marked or paused.
 
 **A round is scored once.**

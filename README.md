@@ -65,6 +65,8 @@ It's a web page on 2D canvases, written in Stet. Stet's pages are experimental, 
 
 No proof reaches the views, the styles or the browser. So each rule is proved as far as it can be, and tested from there to the screen. What's proved of a flock, a bird or a painter holds in practice too.
 
+The proofs about painting and saving assume that Stet's page runtime behaves as its model says. Those about painting say which dots and tufts are drawn. That a dot is large and bright enough to see is only tested.
+
 **Each round has exactly one hurt bird, whose joint never goes past its limit.**
 
 - Proved: one bird in each flock is hurt, and its joint never passes 20°. No bird holds back any joint but the one that it favors.
@@ -73,25 +75,27 @@ No proof reaches the views, the styles or the browser. So each rule is proved as
 **Every actor slips in every lap,** including the first.
 
 - Proved: it does so in a turn or a dash, outside a pivot, and reaches at least 60°. The hurt bird never does.
-- Proved: the clock can't step over it. However far apart two frames are, if the stride falls between them, the joint is at 60° or more at one of them. So below 20 frames a second, the birds and the clock slow down.
+- Proved: no actor's telltale stride is lost between two frames. The joint is at 60° or more in the frame before it or the frame after. To keep that true below 20 frames a second, the birds and the clock slow down.
 - Only tested: that the page goes by that clock. At five frames a second, the best actor's leg slip is read back from its canvas.
-- Proved: a leg reaches at least 100°, and a better actor's joint never bends further than a worse one's would in its place.
+- Proved: an actor's leg reaches at least 100°, and a better actor's joint never bends further than a worse one's would in its place.
 - Only tested: that the tip then moves 6 pixels or more on a patch of 220 by 64, and no further for a better actor. That's tried for every joint, skill and order of moves, and one foot is read back from its canvas.
 - Only tested: even the best actor's slip lasts over a tenth of a second, and moves a dot by more than its own width.
 
 **The dots that show the slip are always lit.**
 
-- Proved: each round has fewer dots than the one before. None is chosen twice, and they include the three that make the favored joint's angle. Asked for a bird without feathers, the painter draws one disc for each of those dots that isn't behind a tuft, where the pose puts it, and lights no others. That proof assumes that Stet's page runtime behaves as its model says.
-- Only tested: that those are the right three for each joint, that the page asks for the right bird and time, and that the discs land on the right pixels. Over two evenings, which have an actor for every joint that each round can deal, each bird's dots are read back at its telltale stride, and counted against the figure in the top bar.
+- Proved: each round has fewer dots than the one before. A bird's dots are all different, and include the three that make its favored joint's angle.
+- Proved: on its patch, a bird without feathers gets one disc for each of its dots that isn't behind a tuft, where its pose puts that dot, and no others.
+- Only tested: that each joint is given the right three dots, that the page asks for the right bird and time, and that the discs land on the right pixels. Over two evenings, which have an actor for every joint that each round can deal, each bird's dots are read back at its telltale stride, and counted against the figure in the top bar.
 - Proved: the log's painter lights a missed bird with just the dots that it had in its round, and a rescued one with none. The replay's painter lights a bird with just its flock's dots unless it's all in feathers, and always draws the protractor. No other screen can light a bird, except the first screen and the field guide, whose birds belong to no round. That each entry and each replay is given its own flock is only tested, and so is the slider.
 
 **The grass hides dots, but never the telltale stride.**
 
-- Proved: a practice has one tuft for each bird if the switch is on, and none if it's off. A rescue moves none. Each is in a different place from the one before it, and from its patch's in the flock before.
-- Proved: in the first lap, no tuft hides any of the three dots of its bird's favored joint at the telltale stride, or at each 25 milliseconds for a fifth of a second before and after. A place is chosen only once it has passed that check.
-- Only tested, for every joint, role and order of moves: at least three places pass, and those dots are well clear at every millisecond between. Later laps repeat the first, and the dots are read back from the canvas in two of them.
-- Proved: the patch's painter leaves out just the dots that its tuft hides, and paints that tuft once until the feathers are back. No other painter draws one. That proof assumes that Stet's page runtime behaves as its model says.
-- Only tested: a tuft's size, and that the bird passes behind it both ways. So is that each patch is given its own tuft and an evening's none, that it stays put, fades and takes a click, and that it's too dull to pass for a dot.
+- Proved: a practice has one tuft for each bird if the switch is on, and none if it's off. A rescue moves none. Each is in a different place from the one before it, and from its patch's in the flock before, though the difference may be only a sixth of a tuft's width.
+- Proved: in the first lap, no tuft hides any of the three dots of its bird's favored joint at the telltale stride, or at each 25 milliseconds for a fifth of a second before and after. This holds because each place is checked as the flock is dealt.
+- Only tested, for every joint, role and order of moves: at least three places pass that check, so there's always one to choose. The joint's dots are well clear of each at every millisecond of that time. Later laps repeat the first, and the dots are read back from the canvas in two of them.
+- Proved: the patch's painter leaves out just the dots that its tuft hides, and paints that tuft once until the feathers are back. No other painter draws one.
+- Only tested: that the blades are painted where the tuft stands, and at its size. The proofs take a tuft for a plain box.
+- Only tested: each practice patch is given its own tuft, and an evening's patches have none. The bird passes behind it both ways, and it stays put, fades, takes a click and is too dull to pass for a dot.
 
 **Nothing but a slip tells the birds apart.**
 
@@ -103,7 +107,8 @@ No proof reaches the views, the styles or the browser. So each rule is proved as
 
 - Proved: the rows and columns that are chosen have a place for every bird, and fit the sand. They leave patches of 220 by 64 on any sand that's at least 320 by 384, 440 by 312 or 640 by 192. They leave 160 by 48 on any that's 160 wide and has the least height that the page asks for.
 - Only tested: that the styles follow that choice, and leave that much sand. No patch, name or button is cut off or overlaps another, at 12 window sizes in every round and over 150 in the last. That's with the test machine's fonts, at their usual size.
-- Only tested: at the last round's sizes, the replay's verdict, bird, Dots to Feathers slider and next button need no scrolling, and none covers another. Nor do the first screen, whatever is kept, the field guide's birds and words, or a practice's choices, paused flock of six and summary. "Paused" covers nothing and moves no patch. The replay's chart and tabs, and the log, may need it, and so may the guide's slider in a window under 420 high.
+- Only tested: at the last round's sizes, the replay's verdict, bird, Dots to Feathers slider and next button need no scrolling, and none covers another. "Paused" covers nothing and moves no patch.
+- Only tested: these need no scrolling either: the first screen, whatever is kept; the field guide's birds and words; and a practice's choices, paused flock of six and summary. You may have to scroll to the replay's chart and tabs, through the log, or to the guide's slider in a window under 420 high.
 - Only tested: no word of the top bar or the headline lies over the sun. It's found in its canvas at sunset, when it's highest: on six screens in five windows, and in round 1 at over 150 sizes.
 - Only tested: every dot stays inside its patch. In screenshots of each round, every dot stands out from the sand and nothing else on a patch does, whether the bird is unmarked, marked or paused.
 
@@ -113,18 +118,22 @@ No proof reaches the views, the styles or the browser. So each rule is proved as
 
 **A reload changes nothing that has been earned.**
 
-- Proved: the record that's made of any evening gives back that same evening, with its birds, rescues and stars, unless a link names another beach. No record gives an evening that skips a round, scores one twice, or rescues or marks a bird that wasn't there. A clock that's in the same second as its last save is less than a second ahead of it, and has the same stars on offer.
-- Only tested: that the page saves at those moments, that the text reads back, and that Carry on restores the clock and the marks and opens the right screen. So are two tabs, a double click, and a browser that can't save.
+- Proved: a saved evening comes back with the same birds, rescues and stars, unless a link names another beach. That's so long as the clock and the marks saved with it are possible in its round.
+- Proved: nothing that's saved can give an evening that skips a round, has two rescues in one, or rescues or marks a bird that wasn't there.
+- Proved: saving as each second begins loses less than a second of the clock, and never brings back a star.
+- Not proved: that the saved evening is the one that has got furthest. An old tab can save over it, and so can a page that the browser's Back button returns to (see REVIEWS.md). Later rescues are then lost, and their rounds can be scored again.
+- Only tested: that the page saves when it should, with that round's clock and marks, that the text reads back, and that Carry on restores the clock and the marks and opens the right screen. So are two tabs, a double click, and a browser that can't save.
 
 **Practice is as it was chosen, and leaves the evening alone.**
 
 - Proved: each flock has the chosen birds, joint and actors. It's scored once, as right just when the hurt bird was picked, and its rescue changes neither its birds nor its dots.
 - Proved: the first flock has the chosen dots, and so do the rest unless they follow. If they do, a miss adds one, and two right in a row with the same dots take one away, between 3 and 12. That this is the owner's count of two is only tested, for every start and every eight answers.
 - Proved: the tally and its split count the decided flocks, by the picked bird's joint, and the fewest dots are those of the lowest pair of right flocks in a row that had the same dots.
-- Proved: only three functions save anything. One is for the choices, and the other two save nothing during a practice. That proof assumes that Stet's page runtime behaves as its model says. That Carry on and the log are the same afterward is only tested.
+- Proved: in a practice, nothing but its Start button can save anything.
+- Only tested: that Start saves just the choices, and that the kept evening, the best evening and the log are the same after a practice.
 - Only tested: that the choices are shown, saved and filled in, that a flock is drawn afresh and isn't an evening's, and that the top bar and the summary show those figures. Practice draws from a stream of random numbers that no round uses, so it could match an evening's flock only by chance.
 
-The slow motion, the feathers, the protractor, the chart, the clock, the words, the controls, the total of stars and the saved best are only tested. What's kept is checked each time that it's read, and no other rule above rests on a check at run time. No test says how hard a slip is for a person to notice, and nobody has playtested the difficulty.
+The slow motion, the feathers, the protractor, the chart, the clock, the words, the controls, the total of stars and the saved best are only tested. Two things are checked as the page runs: what's kept, each time that it's read, and a tuft's place, each time that a flock is dealt. No test says how hard a slip is for a person to notice, and nobody has playtested the difficulty.
 
 ## The code
 

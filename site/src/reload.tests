@@ -3,24 +3,11 @@ import test_tabs { BrowserTab, becomes_true, css, open_blank_tab, open_tab, role
 import ./rules/levels { level }
 import ./rules/round { Round }
 import ./warden {
-  choose, chosen, wait_for_replay, go_to_next_round, hurt_birds, kept_after, open_first_round,
-  patch, progress, shows_flock,
+  choices, choose, chosen, wait_for_replay, go_to_next_round, hurt_birds, kept_after,
+  nothing_to_carry_on, open_first_round, open_second_round, patch, progress, shows_flock,
 }
 
 with test_tabs
-
-const nothing_to_carry_on: List<Text> = ["Begin the watch", "Practice", "Show me how"]
-
-fn choices(tab: BrowserTab) -> List<Text> { tab.texts(css(".story button")) }
-
-// Bay is rescued at 2 seconds, for 3 stars.
-fn open_second_round() -> BrowserTab {
-  tab = open_first_round()
-  wait(1s)
-  tab.click("Rescue Bay")
-  go_to_next_round(tab)
-  tab
-}
 
 fn shows_flock_at(tab: BrowserTab, index: Int, time: Int) -> Bool {
   shows_flock(tab, Round.deal(7, index), time)

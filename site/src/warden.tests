@@ -32,6 +32,15 @@ pub fn go_to_next_round(tab: BrowserTab) {
   tab.click("Next round")
 }
 
+// Bay is rescued at 2 seconds, for 3 stars.
+pub fn open_second_round() -> BrowserTab {
+  tab = open_first_round()
+  wait(1s)
+  tab.click("Rescue Bay")
+  go_to_next_round(tab)
+  tab
+}
+
 pub fn open_last_round(beach: Int = 7, has_touch_screen: Bool = false) -> BrowserTab {
   tab = open_first_round(beach: beach, has_touch_screen: has_touch_screen)
   for _ in 0..7 {
@@ -51,6 +60,11 @@ pub fn kept_after(rescues: Int) -> Text {
     .join(",")
   "\{\"beach\":7,\"index\":{min(rescues, 7)},\"rescues\":[{made}],\"time\":2000,\"marked\":[]}"
 }
+
+pub const nothing_to_carry_on: List<Text> = ["Begin the watch", "Practice", "Show me how"]
+
+// The first screen's buttons. There are none on any other screen.
+pub fn choices(tab: BrowserTab) -> List<Text> { tab.texts(css(".story button")) }
 
 pub fn progress(tab: BrowserTab) -> List<Text> { tab.texts(css(".progress > *")) }
 

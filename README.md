@@ -18,8 +18,15 @@ It's a web page on 2D canvases, written in Stet. Stet's pages are experimental, 
 - A rescue counts from the moment it's made. If the round has had one, Carry on opens its replay.
 - Start over begins round 1, on the link's beach if there's a link, and otherwise on a new one.
 - A link to a different beach offers only that beach. The kept evening is replaced when the warden begins another, and not before.
-- With two tabs, the last to save wins, and two evenings are never mixed. A tab saves when a round opens, at a rescue, a mark or a pause, and each second that an undecided round runs. So going back to an old tab whose round is running replaces what another has played since.
+- The evening is saved when a round opens, at a rescue, a mark or a pause, and each second that an undecided round runs.
 - If what's kept is damaged or impossible, the game starts afresh. If the browser can't save, it can still be played, and no warning is shown. If it fails to save a rescue, the kept evening is dropped, so that the round can't be scored again. A browser that crashes may lose its last minute of saves. A best evening that an earlier version saved still counts.
+
+**An evening is played in one page at a time:** the one where the warden last began one or carried on. No old tab, and no use of Back or Forward, takes back a kept rescue or lets its round be scored again.
+
+- Any other page that's in an evening's round or replay saves nothing and scores nothing. It goes to the first screen, and offers what's kept now, as a reload would. So does a page whose site data is cleared.
+- A practice or a log in another page is undisturbed. See your log on the first screen disturbs no other page.
+- If two pages were both begun or carried on while the browser couldn't save, neither may know of the other. The first to change what's kept then has the evening.
+- A tab that's still running a version from before this rule doesn't keep to it until it's reloaded.
 
 **Practice leaves the evening alone.** It never changes the kept evening, its clock, marks or stars, or the best evening. Whatever the choices, a practice flock keeps a round's rules: it has exactly one hurt bird and is scored once, and every actor slips in view in every lap, with the dots that show it lit.
 

@@ -6,6 +6,7 @@ import ./paint/patch
 import ./paint/tuft { paint_tuft }
 import ./rules/levels { round_count }
 import ./seeds { RandomSeeds, Seeds }
+import ./turn
 import ./views/backdrop { Sand, Sky }
 import ./views/choices { PracticeChoices }
 import ./views/flock { Flock }
@@ -32,8 +33,17 @@ claim never uses paint_lights except [
 // Only a patch can have a tuft, so a replay never does.
 claim never uses paint_tuft except [patch.paint_patch]
 
-// Practice saves only its choices, since the first two of these save nothing while there's one.
-claim never uses Storage.set except [game.keep_evening, game.rescue_in_evening, game.start_practice]
+// Practice saves only its choices, since the others here save nothing while there's one.
+claim never uses Storage.set except [
+  game.keep_evening,
+  game.rescue_in_evening,
+  game.take_turn,
+  game.keep_best,
+  game.start_practice,
+]
+
+// A page takes the turn only when the warden begins an evening there, or carries on.
+claim never uses turn.take_over except [game.begin, game.visit_another_beach, game.carry_on]
 
 view Page() {
   <main class="dark" on.keydown={keys.press(event)}>

@@ -9,6 +9,7 @@ import ./rules/kept { Kept, is_same_second }
 import ./rules/levels { Level }
 import ./rules/practice { Choices, Practice, first_choices }
 import ./seeds { Seeds }
+import ./turn { evening_key }
 
 // A rescue this soon is ignored, since it's the second half of a double click on the button
 // that opened the flock.
@@ -17,12 +18,10 @@ const settling_time = 500
 // After a rescue, the whole flock is shown in its feathers for this long before the replay.
 const reveal_time = 2600
 
-const evening_key = "evening"
-
 pub type Screen = title | flock | replay | log | choices(Choices) | summary
 
 pub var screen = Screen.title
-pub var evening = Evening(linked_beach() else random_beach())
+pub var evening = new_evening()
 
 // While there's a practice, the clock, the marks and the pause are its own, and not the evening's.
 pub var practice: Practice? = none
@@ -49,8 +48,8 @@ Logbook is Json
 live logbook = storage.slot("logbook", Logbook {})
 pub live best_stars = max(@logbook.value.best_stars, @evening.stars())
 
-// A notice of a failed save would come every second, and could cover a slip.
-live kept = storage.slot<Kept?>(evening_key, none, shows_notice: false)
+// This is only read from, since a slot would go on offering an evening that it had failed to save.
+live kept = storage.slot<Kept?>(evening_key, none)
 
 // The kept evening, if the first screen is to offer it.
 pub live offered = @kept.value?.offer(linked_beach())
@@ -60,6 +59,8 @@ live last_choices = storage.slot("practice", first_choices, shows_notice: false)
 fn linked_beach() -> Int? { (try router.query("beach")).to_int() }
 
 fn random_beach() -> Int { 1 + Random.below(99_999) }
+
+fn new_evening() -> Evening { Evening(linked_beach() else random_beach()) }
 
 task keep_time {
   run while @screen != :replay and not @is_paused and not @is_guide_open
@@ -73,13 +74,47 @@ task keep_time {
   }
 }
 
+// A practice or a log is undisturbed when another page takes the turn.
+task watch_other_pages {
+  run while @practice is none and @screen is :flock | :replay
+
+  // A page that was frozen, or left in the tab's history, may have missed "storage".
+  loop {
+    await Window.wait_for(["storage", "visibilitychange", "pageshow"])
+    _ = confirm_turn()
+  }
+}
+
+// The first screen offers what's kept now, even if this page hasn't heard of it.
+task read_kept {
+  run while @screen == :title
+
+  @kept.read_again()
+}
+
 fn is_undecided() -> Bool { @screen == :flock and @verdict is none }
 
-// This saves the whole evening, so that two tabs' evenings can't be mixed.
 fn keep_evening() {
   claim if old @practice is not none { Storage.set never called }
+  claim before Storage.set { last turn.is_ours returned true }
 
-  if @practice is none { @kept.set(Kept.of(@evening, @time, @marked)) }
+  if @practice is none and confirm_turn() { _ = turn.save(Kept.of(@evening, @time, @marked)) }
+}
+
+fn take_turn() {
+  claim if old @practice is not none { Storage.set never called }
+
+  if @practice is none { turn.take_over() }
+}
+
+// If another page has taken the turn, this goes to the first screen, as a reload would.
+fn confirm_turn() -> Bool {
+  if turn.is_ours() { return true }
+  @screen = :title
+  @evening = new_evening()
+  @is_paused = false
+  @is_guide_open = false
+  false
 }
 
 fn is_reveal_over() -> Bool {
@@ -87,7 +122,9 @@ fn is_reveal_over() -> Bool {
 }
 
 pub fn begin() {
-  if @screen == :title { start_watching() }
+  if @screen != :title { return }
+  take_turn()
+  start_watching()
 }
 
 // Opens the kept evening at its log, its replay or its undecided round.
@@ -108,6 +145,7 @@ pub fn carry_on() {
     :replay
   }
 
+  if @screen != :log { take_turn() }
   @is_paused = is_undecided()
   if @is_paused { settle() }
 }
@@ -138,24 +176,27 @@ pub fn rescue(place: Int) {
   if settle.running or (@time < settling_time and not @is_paused) { return }
   if edit @practice is some(session) {
     if session.rescue(place, @time) { @is_paused = false }
-  } else {
-    rescue_in_evening(place)
+  } else if rescue_in_evening(place) and @evening.is_over() {
+    keep_best(@evening.stars())
   }
 }
 
-fn rescue_in_evening(place: Int) {
+fn rescue_in_evening(place: Int) -> Bool {
   proved require @practice is none
+  claim before Evening.rescue { last turn.is_ours returned true }
+  claim before Storage.set { last turn.is_ours returned true }
 
-  if not @evening.rescue(place, @time) { return }
+  if not confirm_turn() or not @evening.rescue(place, @time) { return false }
   @is_paused = false
-  keep_evening()
 
-  // What's still kept is from before this rescue, and would let the round be scored again.
-  if @kept.has_failed { _ = Storage.set(:local, evening_key, none) }
-  if @evening.is_over() { keep_best(@evening.stars()) }
+  // If this fails, what's kept is from before the rescue, and would let the round be scored again.
+  if not turn.save(Kept.of(@evening, @time, @marked)) { _ = turn.save(none) }
+  true
 }
 
 fn keep_best(stars: Int) {
+  proved require @practice is none
+
   @logbook.change(saved => saved.best_stars = max(saved.best_stars, stars))
 }
 
@@ -165,6 +206,7 @@ pub fn go_on() {
     return
   }
 
+  if not confirm_turn() { return }
   if @evening.is_over() { @screen = :log } else if @evening.next_round() { start_watching() }
 }
 
@@ -172,6 +214,7 @@ pub fn visit_another_beach() {
   // Otherwise the address would go on naming the beach that a friend's link led to.
   if linked_beach() is not none { router.replace("?") }
   @evening = Evening(random_beach())
+  take_turn()
   start_watching()
 }
 

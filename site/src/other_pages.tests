@@ -1,7 +1,8 @@
 // An evening is played in one page at a time.
-import test_tabs { BrowserTab, css, open_tab, wait }
+import test_tabs { BrowserTab, css, open_blank_tab, open_tab, wait }
 import ./warden {
-  choices, go_to_next_round, open_first_round, open_second_round, progress, wait_for_replay,
+  choices, go_to_next_round, kept_after, nothing_to_carry_on, open_first_round, open_second_round,
+  progress, wait_for_replay,
 }
 
 with test_tabs
@@ -61,4 +62,94 @@ test "an old tab goes to the first screen, and a practice in another goes on" {
   expect progress(first) == ["Round 4 of 8", "9 dots", "6 stars"] and first.is_visible("Paused")
   expect choices(second) == round_4_to_carry_on
   expect progress(practicing) == tally and practicing.is_visible("Rescue Ash")
+}
+
+// This is what a frozen tab misses, when another carries on and gets to round 5.
+fn take_over_unheard(tab: BrowserTab) {
+  tab.store(:local, "player", "another page", is_heard: false)
+  tab.store(:local, "evening", kept_after(4), is_heard: false)
+}
+
+test "a page that hasn't heard of another's turn saves and scores nothing, whatever is pressed" {
+  set_time_limit(120s)
+  (rescues, button) = each(
+    (1, "Rescue Cove"),
+    (1, "Mark Ash as acting"),
+    (1, "Pause"),
+    (1, ""),
+    (7, "Rescue Dune"),
+    (1, "Next round"),
+    (7, "See your log"),
+  )
+  tab = open_blank_tab()
+  tab.store(:local, "evening", kept_after(rescues))
+  tab.visit("/")
+  tab.set_frame_rate(20)
+  tab.click(css(".primary"))
+  tab.click("Resume")
+  if button is "Next round" | "See your log" {
+    tab.click("Rescue Ash")
+    wait_for_replay(tab)
+  }
+
+  best = tab.stored(:local, "logbook")
+  take_over_unheard(tab)
+  if button == "" { wait(1100ms) } else { tab.click(button) }
+  expect choices(tab)[0] == "Carry on: round 5" and not tab.is_visible("Paused")
+  expect tab.stored(:local, "evening") == kept_after(4) and tab.stored(:local, "logbook") == best
+}
+
+test "a frozen tab finds out when it's shown again, and then begins a new evening" {
+  tab = open_second_round()
+  tab.click("Field guide")
+  tab.hide()
+  take_over_unheard(tab)
+  tab.show()
+  expect choices(tab)[0] == "Carry on: round 5" and tab.count(css("dialog")) == 0
+  tab.store(:local, "evening", none)
+  tab.click("Begin the watch")
+  expect progress(tab) == ["Round 1 of 8", "12 dots", "0 stars"]
+}
+
+test "the old page's last save doesn't end the turn of the page that it crossed with" {
+  tab = open_second_round()
+  tab.store(:local, "evening", kept_after(0))
+  wait(1s)
+  tab.reload()
+  expect choices(tab)[0] == "Carry on: round 2"
+}
+
+test "with storage full, Carry on still moves the evening, and the old tab offers what's kept" {
+  set_time_limit(120s)
+  first = open_second_round()
+  first.click("Pause")
+  first.click("Rescue Cove")
+  wait_for_replay(first)
+  first.set_storage_full(true)
+  first.click("Next round")
+  second = open_tab("/")
+  second.set_storage_full(true)
+  second.click("Carry on: round 2")
+  expect choices(first)[0] == "Carry on: round 2"
+  second.set_frame_rate(20)
+  for name in ["Cove", "Dune"] {
+    second.click("Next round")
+    wait(1s)
+    second.click("Rescue {name}")
+    wait_for_replay(second)
+  }
+
+  expect progress(second) == ["Round 4 of 8", "9 dots", "12 stars"]
+  expect choices(first) == nothing_to_carry_on
+}
+
+test "looking at the log doesn't disturb the last replay in another tab" {
+  watching = open_blank_tab()
+  watching.store(:local, "evening", kept_after(7))
+  watching.visit("/")
+  watching.set_frame_rate(20)
+  for button in ["Carry on: round 8", "Resume", "Rescue Dune"] { watching.click(button) }
+  wait_for_replay(watching)
+  open_tab("/").click("See your log")
+  expect watching.is_visible(css(".replay"))
 }

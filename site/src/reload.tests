@@ -209,29 +209,24 @@ test "a stray click just after Carry on rescues nobody, but a later one does" {
   expect tab.texts(css("h1")) == ["Cove really was hurt"]
 }
 
-test "with two tabs, the last to save wins, and their evenings aren't mixed" {
+test "with two tabs, the last to begin has the evening, and their evenings aren't mixed" {
   seven = open_second_round()
   seven.click("Mark Cove as acting")
   nine = open_tab("/?beach=9")
   nine.click("Begin the watch")
   nine.click("Mark Ash as acting")
-
-  // Both clocks run, and save over each other.
   wait(3s)
-  (first, last, round, stars, mark) = each(
-    (seven, nine, "Round 1 of 8", "0 stars", "Ash"),
-    (nine, seven, "Round 2 of 8", "3 stars", "Cove"),
-  )
-  first.click("Pause")
-  last.click("Pause")
+  expect choices(seven) == nothing_to_carry_on
+  nine.click("Pause")
 
   // A tab that's only left open, or closed, saves nothing.
   wait(2s)
-  first.close()
+  (closed, last) = each((seven, nine), (nine, seven))
+  closed.close()
   last.visit("/")
   last.click(css(".primary"))
-  expect progress(last)[0] == round and progress(last)[2] == stars
-  expect last.texts(css(".marked h2")) == [mark]
+  expect progress(last) == ["Round 1 of 8", "12 dots", "0 stars"]
+  expect last.texts(css(".marked h2")) == ["Ash"]
 }
 
 test "Carry on opens what was saved last, even if this tab hadn't heard of it" {

@@ -7,21 +7,10 @@ import ./warden { kept_after, progress, wait_for_replay }
 
 with test_tabs
 
-type Step =
-  | play
-  | start_over
-  | mark
-  | pause
-  | linger
-  | reload
-  | visit
-  | back
-  | forward
-  | fill
-  | free
+type Step = play | start_over | mark | pause | linger | reload | visit | back | forward
 
 // Most steps play, so that the other pages fall behind.
-const usual_steps: List<Step> = [
+const steps: List<Step> = [
   :play, :play, :play, :play, :play, :play, :play, :play, :start_over, :mark, :pause, :linger,
   :reload, :visit, :visit, :back, :back, :forward,
 ]
@@ -55,8 +44,8 @@ fn play(tab: BrowserTab, name: Str) -> Deed {
   :other
 }
 
-fn Visitor.take_step(edit self, step: Step, edit rng: Rng) -> Deed {
-  match step {
+fn Visitor.take_step(edit self, edit rng: Rng) -> Deed {
+  match steps[rng.below(steps.size)] {
     :play => return play(@tab, ["Ash", "Bay"][rng.below(2)])
     :start_over => if @tab.is_visible("Start over") { return press(@tab, "Start over") }
     :mark => @tab.press("a")
@@ -75,7 +64,6 @@ fn Visitor.take_step(edit self, step: Step, edit rng: Rng) -> Deed {
       (@behind, @ahead) = (@behind + 1, @ahead - 1)
       @tab.forward()
     }
-    :fill | :free => @tab.set_storage_full(step == :fill)
   }
 
   @tab.set_frame_rate(20)
@@ -111,7 +99,7 @@ test "wherever the warden goes, one page has the evening, and no rescue is taken
     at = rng.below(visitors.size)
     earlier = kept_in(visitors[at].tab)
     was_playing = is_in_evening(visitors[player].tab)
-    deed = visitors[at].take_step(usual_steps[rng.below(usual_steps.size)], edit rng)
+    deed = visitors[at].take_step(edit rng)
     kept = kept_in(visitors[at].tab)
     expect deed == :began or has_every_rescue(kept, earlier)
     if deed == :rescued {
@@ -135,17 +123,20 @@ test "wherever the warden goes, one page has the evening, and no rescue is taken
 
 test "while storage fills and frees up, only a rescue that can't be saved drops the evening" {
   set_time_limit(600s)
-  steps = usual_steps + [:fill, :fill, :free, :free]
   var rng = random.new(each(5..=8)), visitors = open_tabs(), is_full = false
 
   // If storage is full when an evening is begun, the one that it replaces goes only later.
   var given_up: Kept? = none
   for _ in 0..60 {
-    (at, step) = (rng.below(visitors.size), steps[rng.below(steps.size)])
+    if rng.chance(0.15) {
+      is_full = not is_full
+      for visitor in visitors { visitor.tab.set_storage_full(is_full) }
+    }
+
+    at = rng.below(visitors.size)
     earlier = kept_in(visitors[at].tab)
-    deed = visitors[at].take_step(step, edit rng)
+    deed = visitors[at].take_step(edit rng)
     kept = kept_in(visitors[at].tab)
-    if step is :fill | :free { is_full = step == :fill }
     if deed == :began { given_up = earlier }
     if deed is :began | :carried_on { expect is_in_evening(visitors[at].tab) }
     if deed == :rescued and is_full {

@@ -1,0 +1,100 @@
+// An unfinished evening that has had a rescue is replaced only when the warden says so.
+import test_tabs { BrowserTab, css, open_blank_tab, open_tab, wait }
+import ./warden { choices, kept_after, nothing_to_carry_on, open_second_round, progress }
+
+with test_tabs
+
+const first_round: List<Text> = ["Round 1 of 8", "12 dots", "0 stars"]
+
+// What the question says of the kept evening, if it's being asked.
+fn question(tab: BrowserTab) -> List<Text> { tab.texts(css("dialog strong")) }
+
+fn open_with(kept: Str, address: Str = "/?beach=7") -> BrowserTab {
+  tab = open_blank_tab()
+  tab.store(:local, "evening", kept)
+  tab.visit(address)
+  tab.set_frame_rate(20)
+  tab
+}
+
+test "Start over asks, and only Replace it replaces the evening" {
+  set_time_limit(120s)
+  tab = open_second_round()
+  tab.reload()
+  for way in ["Keep it", "escape", "double click", "held enter"] {
+    if way == "double click" {
+      tab.double_click("Start over")
+    } else if way == "held enter" {
+      tab.focus("Start over")
+      tab.key_down("enter")
+      for _ in 0..20 {
+        wait(50ms)
+        tab.key_repeat("enter")
+      }
+
+      tab.key_up("enter")
+    } else {
+      tab.click("Start over")
+    }
+
+    expect question(tab) == ["round 2", "3 stars"] and tab.is_focused("Keep it")
+    expect tab.texts(css("dialog button")) == ["Keep it", "Replace it"]
+    if way == "Keep it" { tab.click("Keep it") } else { tab.press("escape") }
+    expect question(tab) == [] and tab.is_focused("Start over")
+    tab.reload()
+    expect choices(tab)[0] == "Carry on: round 2"
+  }
+
+  tab.click("Start over")
+  tab.click("Replace it")
+  expect progress(tab) == first_round and question(tab) == []
+  tab.reload()
+  expect choices(tab)[0] == "Carry on: round 1"
+}
+
+test "a friend's link asks, and leaves the other tab playing until the evening is replaced" {
+  set_time_limit(120s)
+  first = open_second_round()
+  second = open_tab("/?beach=8")
+  second.click("Begin the watch")
+  expect question(second) == ["round 2", "3 stars"]
+  second.click("Keep it")
+  wait(1s)
+  expect progress(first) == ["Round 2 of 8", "11 dots", "3 stars"]
+  second.click("Begin the watch")
+  second.click("Replace it")
+  expect progress(second) == first_round and choices(first) == nothing_to_carry_on
+  for address in ["/", "/?beach=8"] {
+    first.visit(address)
+    expect choices(first)[0] == "Carry on: round 1"
+  }
+}
+
+test "nothing is asked if the kept evening has had no rescue, or its eighth" {
+  (rescues, buttons) = each(
+    (0, ["Start over"][..]),
+    (8, ["Begin the watch"][..]),
+    (8, ["See your log", "Watch another beach"][..]),
+  )
+  tab = open_with(kept_after(rescues))
+  for button in buttons { tab.click(button) }
+  expect progress(tab) == first_round and question(tab) == []
+}
+
+test "Watch another beach asks once another tab has made a rescue" {
+  set_time_limit(120s)
+  log = open_with(kept_after(8))
+  log.click("See your log")
+  second = open_tab("/?beach=7")
+  for button in ["Begin the watch", "Pause", "Rescue Ash"] { second.click(button) }
+  shown = log.screen()
+  expect log.texts(css("h1")) == ["The plovers give up"]
+  log.click("Watch another beach")
+  expect question(log) == ["round 1", "0 stars"]
+  log.click("Keep it")
+  expect log.screen() == shown and log.address() == "/?beach=7"
+  log.click("Watch another beach")
+  log.click("Replace it")
+  expect progress(log) == first_round and not log.address().contains("beach")
+  expect choices(second) == nothing_to_carry_on
+}

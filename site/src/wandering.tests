@@ -16,7 +16,7 @@ const steps: List<Step> = [
 ]
 
 // What a step turned out to do.
-type Deed = began | carried_on | rescued | other
+type Deed = began | replaced | declined | carried_on | rescued | other
 
 // A tab, and how far it can go back and forward.
 data Visitor { tab: BrowserTab, behind: Int = 0, ahead: Int = 0 }
@@ -25,17 +25,36 @@ fn kept_in(tab: BrowserTab) -> Kept? { json.decode<Kept>(try tab.stored(:local, 
 
 fn is_in_evening(tab: BrowserTab) -> Bool { tab.count(css(".flock, .replay")) > 0 }
 
-fn press(tab: BrowserTab, button: Str) -> Deed {
+fn press(tab: BrowserTab, button: Str, edit rng: Rng) -> Deed {
+  earlier = kept_in(tab)
   tab.click(button)
-  if button.starts_with("Carry on") { :carried_on } else { :began }
+  if button.starts_with("Carry on") { return :carried_on }
+
+  // Whatever the button, the warden is asked just when there's something to lose.
+  is_asked = tab.count(css("dialog")) > 0
+  expect is_asked == (1 <= (earlier?.rescues.size else 0) <= 7)
+  if not is_asked { return :began }
+
+  // The answer may lie just where the button was.
+  wait(600ms)
+  if rng.chance(0.5) {
+    tab.click("Replace it")
+    return :replaced
+  }
+
+  tab.click("Keep it")
+  :declined
 }
 
 // Presses whatever takes this page's evening further.
-fn play(tab: BrowserTab, name: Str) -> Deed {
-  if tab.count(css(".title, .log")) > 0 { return press(tab, tab.texts(css(".primary"))[0]) }
+fn play(tab: BrowserTab, edit rng: Rng) -> Deed {
+  if tab.count(css(".title, .log")) > 0 {
+    return press(tab, tab.texts(css(".primary"))[0], edit rng)
+  }
+
   if tab.count(css(".rescue")) > 0 {
     wait(600ms)
-    tab.click("Rescue {name}")
+    tab.click("Rescue {["Ash", "Bay"][rng.below(2)]}")
     return :rescued
   }
 
@@ -46,8 +65,8 @@ fn play(tab: BrowserTab, name: Str) -> Deed {
 
 fn Visitor.take_step(edit self, edit rng: Rng) -> Deed {
   match steps[rng.below(steps.size)] {
-    :play => return play(@tab, ["Ash", "Bay"][rng.below(2)])
-    :start_over => if @tab.is_visible("Start over") { return press(@tab, "Start over") }
+    :play => return play(@tab, edit rng)
+    :start_over => if @tab.is_visible("Start over") { return press(@tab, "Start over", edit rng) }
     :mark => @tab.press("a")
     :pause => @tab.press("p")
     :linger => wait(1100ms)
@@ -101,13 +120,13 @@ test "wherever the warden goes, one page has the evening, and no rescue is taken
     was_playing = is_in_evening(visitors[player].tab)
     deed = visitors[at].take_step(edit rng)
     kept = kept_in(visitors[at].tab)
-    expect deed == :began or has_every_rescue(kept, earlier)
+    expect deed is :began | :replaced or has_every_rescue(kept, earlier)
     if deed == :rescued {
       expect kept?.rescues.size == (earlier?.rescues.size else 0) + 1
     }
 
-    if deed is :began | :carried_on { player = at }
-    if deed is :began | :carried_on or (at != player and was_playing) {
+    if deed is :began | :replaced | :carried_on { player = at }
+    if deed is :began | :replaced | :carried_on or (at != player and was_playing) {
       expect is_in_evening(visitors[player].tab)
     }
 
@@ -137,8 +156,8 @@ test "while storage fills and frees up, only a rescue that can't be saved drops 
     earlier = kept_in(visitors[at].tab)
     deed = visitors[at].take_step(edit rng)
     kept = kept_in(visitors[at].tab)
-    if deed == :began { given_up = earlier }
-    if deed is :began | :carried_on { expect is_in_evening(visitors[at].tab) }
+    if deed is :began | :replaced { given_up = earlier }
+    if deed is :began | :replaced | :carried_on { expect is_in_evening(visitors[at].tab) }
     if deed == :rescued and is_full {
       expect kept is none
     } else {

@@ -28,6 +28,12 @@ It's a web page on 2D canvases, written in Stet. Stet's pages are experimental, 
 - If two pages were both begun or carried on while the browser couldn't save, neither may know of the other. The first to change what's kept then has the evening.
 - A tab that's still running a version from before this rule doesn't keep to it until it's reloaded.
 
+**An unfinished evening that has had a rescue is replaced only when the warden says Replace it.**
+
+- Start over, Begin the watch and Watch another beach all ask first if the kept evening, on any beach, has had a rescue and hasn't had its eighth. Otherwise there's no question.
+- The question gives that evening's round and stars. **Keep it** has the focus, and changes nothing, as does Escape. **Replace it** begins the new evening. Neither a double click nor a held Enter replaces it.
+- If another tab plays on meanwhile, the figures follow it. If that leaves nothing to lose, the question goes and nothing is begun.
+
 **Practice leaves the evening alone.** It never changes the kept evening, its clock, marks or stars, or the best evening. Whatever the choices, a practice flock keeps a round's rules: it has exactly one hurt bird and is scored once, and every actor slips in view in every lap, with the dots that show it lit.
 
 - The first screen and the log offer **Practice**. Its choices are the joint, 2 to 6 birds, 3 to 12 dots, the actors' skill, whether the dots follow your progress, and Tall grass. At first they're any joint, 3, 8, novice, on and off. Those last started with outlast a reload, unless they're damaged or impossible. Choices that were saved before there was any grass still count, with the grass off.

@@ -12,6 +12,7 @@ import ./views/choices { PracticeChoices }
 import ./views/flock { Flock }
 import ./views/guide { Guide }
 import ./views/log { WardensLog }
+import ./views/question { Question }
 import ./views/replay { Replay }
 import ./views/summary { Summary }
 import ./views/title { Title }
@@ -43,7 +44,11 @@ claim never uses Storage.set except [
 ]
 
 // A page takes the turn only when the warden begins an evening there, or carries on.
-claim never uses turn.take_over except [game.begin, game.visit_another_beach, game.carry_on]
+claim never uses turn.take_over except [game.start_evening, game.carry_on]
+
+// An evening begins only if nothing is at stake, or from the question.
+claim never uses game.start_evening except [game.begin_unasked, game.accept_replacing]
+claim never uses game.accept_replacing except [Question]
 
 view Page() {
   <main class="dark" on.keydown={keys.press(event)}>
@@ -64,6 +69,7 @@ view Page() {
       }
     </div>
     if game.is_guide_open { <Guide on.close={game.close_guide()}/> }
+    if game.is_asking and game.at_stake is some(kept) { <Question kept={kept}/> }
   </main>
 }
 

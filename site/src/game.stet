@@ -39,6 +39,9 @@ pub var time = 0
 pub var is_paused = false
 pub var is_guide_open = false
 
+// Whether the warden is being asked to keep or replace the kept evening.
+pub var is_asking = false
+
 // The places of the birds that the warden has noted down as acting.
 pub var marked = Set<Int>()
 
@@ -53,6 +56,9 @@ live kept = storage.slot<Kept?>(evening_key, none)
 
 // The kept evening, if the first screen is to offer it.
 pub live offered = @kept.value?.offer(linked_beach())
+
+// The kept evening, on any beach, if the warden has to be asked before it's replaced.
+pub live at_stake = @kept.value?.at_stake()
 
 live last_choices = storage.slot("practice", first_choices, shows_notice: false)
 
@@ -92,6 +98,13 @@ task read_kept {
   @kept.read_again()
 }
 
+// Another tab may finish or replace the evening that the question is about.
+task withdraw_question {
+  run while @is_asking and @at_stake is none
+
+  @is_asking = false
+}
+
 fn is_undecided() -> Bool { @screen == :flock and @verdict is none }
 
 fn keep_evening() {
@@ -121,8 +134,33 @@ fn is_reveal_over() -> Bool {
   @verdict is some(made) and @time > made.watched + reveal_time
 }
 
+// Every button that begins an evening comes here.
 pub fn begin() {
-  if @screen != :title { return }
+  if @screen is not :title | :log { return }
+  @kept.read_again()
+  if @at_stake is none { begin_unasked() } else { @is_asking = true }
+}
+
+fn begin_unasked() {
+  proved require @at_stake is none
+
+  start_evening()
+}
+
+pub fn decline_replacing() { @is_asking = false }
+
+pub fn accept_replacing() {
+  @is_asking = false
+  start_evening()
+}
+
+fn start_evening() {
+  if @screen == :log {
+    // Otherwise the address would go on naming the beach that a friend's link led to.
+    if linked_beach() is not none { router.replace("?") }
+    @evening = Evening(random_beach())
+  }
+
   take_turn()
   start_watching()
 }
@@ -208,14 +246,6 @@ pub fn go_on() {
 
   if not confirm_turn() { return }
   if @evening.is_over() { @screen = :log } else if @evening.next_round() { start_watching() }
-}
-
-pub fn visit_another_beach() {
-  // Otherwise the address would go on naming the beach that a friend's link led to.
-  if linked_beach() is not none { router.replace("?") }
-  @evening = Evening(random_beach())
-  take_turn()
-  start_watching()
 }
 
 // Opens the choices that were last started with, or fills in this plan.

@@ -110,6 +110,7 @@ test "a link to another beach offers only that, and replaces nothing until it's 
 
   tab.visit("/?beach=7")
   tab.click("Start over")
+  tab.click("Replace it")
   tab.click("Pause")
   expect progress(tab) == ["Round 1 of 8", "12 dots", "0 stars"]
   wait(100ms)
@@ -125,6 +126,7 @@ test "with no link, Start over is on a new beach" {
   tab = open_second_round()
   tab.visit("/")
   tab.click("Start over")
+  tab.click("Replace it")
   expect progress(tab) == ["Round 1 of 8", "12 dots", "0 stars"]
   tab.reload()
   expect choices(tab)[0] == "Carry on: round 1"
@@ -214,6 +216,7 @@ test "with two tabs, the last to begin has the evening, and their evenings aren'
   seven.click("Mark Cove as acting")
   nine = open_tab("/?beach=9")
   nine.click("Begin the watch")
+  nine.click("Replace it")
   nine.click("Mark Ash as acting")
   wait(3s)
   expect choices(seven) == nothing_to_carry_on

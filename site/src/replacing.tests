@@ -9,10 +9,10 @@ const first_round: List<Text> = ["Round 1 of 8", "12 dots", "0 stars"]
 // What the question says of the kept evening, if it's being asked.
 fn question(tab: BrowserTab) -> List<Text> { tab.texts(css("dialog strong")) }
 
-fn open_with(kept: Str, address: Str = "/?beach=7") -> BrowserTab {
+fn open_with(kept: Str) -> BrowserTab {
   tab = open_blank_tab()
   tab.store(:local, "evening", kept)
-  tab.visit(address)
+  tab.visit("/?beach=7")
   tab.set_frame_rate(20)
   tab
 }
@@ -97,4 +97,39 @@ test "Watch another beach asks once another tab has made a rescue" {
   log.click("Replace it")
   expect progress(log) == first_round and not log.address().contains("beach")
   expect choices(second) == nothing_to_carry_on
+}
+
+test "the question is about what's kept now, even if this tab hadn't heard of it" {
+  tab = open_with(kept_after(0))
+  tab.store(:local, "evening", kept_after(2), is_heard: false)
+  tab.click("Start over")
+  expect question(tab) == ["round 3", "6 stars"]
+  tab.store(:local, "evening", kept_after(7))
+  expect question(tab) == ["round 8", "21 stars"]
+
+  // It goes once there's nothing to lose, begins nothing, and doesn't come back unasked.
+  for rescues in [8, 1] {
+    tab.store(:local, "evening", kept_after(rescues))
+    wait(100ms)
+    expect question(tab) == [] and tab.stored(:local, "evening") == kept_after(rescues)
+  }
+}
+
+test "a double click replaces nothing, even where Replace it comes under the pointer" {
+  tab = open_with(kept_after(1))
+  tab.resize(640, 320)
+  tab.click("Start over")
+  above = tab.bounding_box("Replace it")
+  tab.press("escape")
+  wait(600ms)
+
+  // The button is there if this tab still thinks that the evening is over.
+  tab.store(:local, "evening", kept_after(8))
+  tab.store(:local, "evening", kept_after(1), is_heard: false)
+  below = tab.bounding_box("Begin the watch")
+  expect above.overlaps(below)
+  (x, y) = (max(above.x - below.x, 0.0) + 5.0, max(above.y - below.y, 0.0) + 5.0)
+  tab.point_at("Begin the watch", x, y)
+  tab.double_click("Begin the watch")
+  expect question(tab) == ["round 2", "3 stars"] and tab.stored(:local, "evening") == kept_after(1)
 }

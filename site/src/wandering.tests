@@ -153,8 +153,14 @@ test "while storage fills and frees up, only a rescue that can't be saved drops 
     }
 
     at = rng.below(visitors.size)
-    earlier = kept_in(visitors[at].tab)
+    (earlier, was_behind) = (kept_in(visitors[at].tab), visitors[at].behind)
     deed = visitors[at].take_step(edit rng)
+
+    // The test browser fills one page at a time, and tells one from the history only of a change.
+    if visitors[at].behind != was_behind {
+      for setting in [not is_full, is_full] { visitors[at].tab.set_storage_full(setting) }
+    }
+
     kept = kept_in(visitors[at].tab)
     if deed is :began | :replaced { given_up = earlier }
     if deed is :began | :replaced | :carried_on { expect is_in_evening(visitors[at].tab) }

@@ -1,7 +1,7 @@
 // An evening as it's kept in the browser. The birds aren't kept, since the beach deals them again.
 import json { Json }
 import ./evening { Evening, Rescue, stars_on_offer }
-import ./levels { RoundIndex }
+import ./levels { RoundIndex, round_count }
 
 // `time` and `marked` are the clock and the marks of the round at `index`. This may have been
 // damaged or written by hand, so only `offer` says whether it's an evening.
@@ -37,6 +37,24 @@ pub proof fn an_evening_comes_back(evening: Evening, time: Size, marked: Set<Int
   require if evening.verdict() is some(made) { made.watched <= time }
   require link is none or link == evening.beach
   claim Kept.of(evening, time, marked).offer(link) == evening
+}
+
+// The evening that the warden would lose by beginning another, if it has anything to lose.
+pub fn Kept.at_stake(self) -> Evening? {
+  evening = try @offer(none)
+  if 0 < evening.rescues.size < round_count { evening } else { none }
+}
+
+// Whatever has been played is at stake from its first rescue until its eighth, and at no other
+// time.
+pub proof fn rescues_are_at_stake(evening: Evening, time: Size, marked: Set<Int>) {
+  require every place in marked { 0 <= place < evening.round.birds.size }
+  require if evening.verdict() is some(made) { made.watched <= time }
+
+  spec at_stake = Kept.of(evening, time, marked).at_stake()
+  claim if 1 <= evening.rescues.size <= 7 { at_stake == evening } else { at_stake is none }
+
+  an_evening_comes_back(evening, time, marked, none)
 }
 
 // A running clock is saved whenever this stops being true of its last save and the present.

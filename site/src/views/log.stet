@@ -74,7 +74,7 @@ view Farewell() {
   }
 
   <div class="row">
-    <button class="primary" on.click={game.visit_another_beach()}>"Watch another beach"</button>
+    <button class="primary" on.click={game.begin()}>"Watch another beach"</button>
     <button class="ghost" on.click={game.open_practice()}>"Practice"</button>
     <button class="ghost" on.click={copy_link()}>
       <Icon name={icons.link}/>"Challenge a friend"

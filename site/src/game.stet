@@ -48,11 +48,12 @@ pub var marked = Set<Int>()
 data Logbook { best_stars: Int = 0 }
 Logbook is Json
 
-live logbook = storage.slot("logbook", Logbook {})
+// No slot shows a notice of a failed save, which could cover a slip or a button.
+live logbook = storage.slot("logbook", Logbook {}, shows_notice: false)
 pub live best_stars = max(@logbook.value.best_stars, @evening.stars())
 
 // This is only read from, since a slot would go on offering an evening that it had failed to save.
-live kept = storage.slot<Kept?>(evening_key, none)
+live kept = storage.slot<Kept?>(evening_key, none, shows_notice: false)
 
 // The kept evening, if the first screen is to offer it.
 pub live offered = @kept.value?.offer(linked_beach())

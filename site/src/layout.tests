@@ -144,6 +144,48 @@ test "the replay's verdict, its bird, its slider and the way on need no scrollin
   for (width, height) in sizes_between() { check_parts(tab, replay_parts, width, height) }
 }
 
+fn check_tabs(tab: BrowserTab, count: Int, width: Int, height: Int) {
+  check_parts(tab, "[role=tab]", width, height)
+  expect (width, height, tab.overflows_horizontally(css("[role=tablist]")))
+    == (width, height, false)
+  expect tab.count(role(:tab)) == count
+}
+
+test "all six birds' tabs are in view in a small window, in round 8 and in practice" {
+  set_time_limit(300s)
+  has_touch_screen = each(false, true)
+  tab = open_blank_tab()
+  if has_touch_screen { tab.add_touch_screen() }
+  tab.store(:local, "evening", kept_after(7))
+  tab.visit("/?beach=7")
+  tab.set_frame_rate(20)
+  tab.resize(440, 500)
+  if each(false, true) {
+    tab.click("Practice")
+    tab.type("Birds", "6")
+    tab.click("Start")
+  } else {
+    tab.click("Carry on: round 8")
+  }
+
+  wait(1s)
+  tab.click("Rescue Fern")
+  wait_for_replay(tab)
+  for (width, height) in [(440, 500), (500, 600), (320, 568), (640, 320)] {
+    check_tabs(tab, 6, width, height)
+    expect tab.texts(css("[aria-selected=true]")) == ["Fern"]
+    tab.click(role(:tab, "Ebb"))
+    expect tab.texts(css(".notes h2"))[0].starts_with("Ebb ")
+    tab.click(role(:tab, "Fern"))
+  }
+}
+
+test "the field guide's tabs are in view on the narrowest phone" {
+  tab = open_first_round(has_touch_screen: true)
+  tab.click("Field guide")
+  check_tabs(tab, 3, 320, 568)
+}
+
 test "the first screen's bird and buttons need no scrolling, whatever is kept" {
   set_time_limit(300s)
   rescues = each(0, 7, 8)

@@ -6,8 +6,8 @@ import ./rules/bird { Skill }
 import ./rules/levels { Level }
 import ./seeds { RandomSeeds, Seeds }
 import ./warden {
-  choose, draw_flock, practice, go_to_next_round, hurt_birds, kept_after, open_first_round,
-  open_last_round, start_in_grass, wait_for_replay,
+  choose, draw_flock, practice, hurt_birds, kept_after, open_first_round, open_last_round,
+  start_in_grass, wait_for_replay,
 }
 
 with test_tabs
@@ -25,7 +25,10 @@ const words_and_buttons = ".tag > *, header > *, .headline > *, footer > *"
 // Checks that none of these parts is cut off or printed over another.
 fn check_parts(tab: BrowserTab, parts: Str, width: Int, height: Int) {
   tab.resize(width, height)
-  expect not tab.overflows_horizontally(css("html, button"))
+  if tab.overflows_horizontally(css("html, button, [role=tablist]")) {
+    panic("at {width} by {height}, something is wider than what holds it")
+  }
+
   boxes = tab.bounding_boxes(css(parts))
   for box in boxes {
     is_inside = box.x >= 0.0
@@ -55,11 +58,11 @@ fn check_ample_layout(tab: BrowserTab, width: Int, height: Int, birds: Int) {
     == (width, height, [])
 }
 
-test "in every round, each patch is wholly in the window and clear of the others" {
+test "in every round, each patch and each bird's tab is in the window and clear of the others" {
   set_time_limit(300s)
   tab = open_first_round(has_touch_screen: each(false, true))
   for index, birds in [2, 3, 3, 4, 4, 5, 5, 6] {
-    if index > 0 { go_to_next_round(tab) }
+    if index > 0 { tab.click("Next round") }
     tab.click("Pause")
     for (width, height) in smallest_windows[..] + other_windows {
       check_ample_layout(tab, width, height, birds)
@@ -67,9 +70,12 @@ test "in every round, each patch is wholly in the window and clear of the others
 
     // The right birds make the score as wide as it gets.
     tab.click("Rescue {hurt_birds[index]}")
+    wait_for_replay(tab)
+    for (width, height) in smallest_windows[..] + other_windows {
+      check_tabs(tab, birds, width, height)
+    }
   }
 
-  wait_for_replay(tab)
   tab.resize(360, 620)
   expect not tab.overflows_horizontally(css("html"))
 }
@@ -133,11 +139,11 @@ fn windows_that_cut_off(tab: BrowserTab, parts: Str, frame: Str = "main") -> Lis
   found
 }
 
-const replay_parts = ".headline > *, .close-up canvas, .fader, .onward"
+const replay_parts = ".headline > *, [role=tab], .close-up canvas, .fader, .onward"
 
-test "the replay's verdict, its bird, its slider and the way on need no scrolling" {
+test "the replay's verdict, its tabs, its bird, its slider and the way on need no scrolling" {
   set_time_limit(300s)
-  tab = open_last_round(has_touch_screen: true)
+  tab = open_last_round(has_touch_screen: each(false, true))
   wait(1s)
   tab.click("Rescue Dune")
   wait_for_replay(tab)
@@ -146,8 +152,6 @@ test "the replay's verdict, its bird, its slider and the way on need no scrollin
 
 fn check_tabs(tab: BrowserTab, count: Int, width: Int, height: Int) {
   check_parts(tab, "[role=tab]", width, height)
-  expect (width, height, tab.overflows_horizontally(css("[role=tablist]")))
-    == (width, height, false)
   expect tab.count(role(:tab)) == count
 }
 
@@ -180,10 +184,11 @@ test "all six birds' tabs are in view in a small window, in round 8 and in pract
   }
 }
 
-test "the field guide's tabs are in view on the narrowest phone" {
-  tab = open_first_round(has_touch_screen: true)
+test "the field guide's tabs are in view in every window" {
+  set_time_limit(300s)
+  tab = open_first_round(has_touch_screen: each(false, true))
   tab.click("Field guide")
-  check_tabs(tab, 3, 320, 568)
+  for (width, height) in sizes_between() { check_tabs(tab, 3, width, height) }
 }
 
 test "the first screen's bird and buttons need no scrolling, whatever is kept" {

@@ -15,6 +15,9 @@
 
 h1, h2, p { margin: 0 }
 
+/* Tabs that don't fit, as in a wider font, take a second row where the look would hide them. */
+[role=tablist] { flex-wrap: wrap; row-gap: 0 }
+
 /* The sky has the words, and the sand has the birds. */
 main {
   display: grid;

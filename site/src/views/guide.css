@@ -11,6 +11,10 @@ figcaption { color: var(--ink); font: italic 1.25rem var(--font-heading); text-a
 
 .keys { margin-top: 0.75rem; min-height: 0; color: var(--faint-ink); font-size: 0.875rem; text-align: center }
 
+@media (max-width: 23rem) {
+  .guide :global([role=tablist]) { justify-content: space-between; column-gap: 0 }
+}
+
 /* The birds give up the height that the warning takes. */
 @media (max-height: 35rem) {
   figure div { height: 6.25rem }

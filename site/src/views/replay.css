@@ -2,15 +2,25 @@
   display: grid;
   flex: 1;
   grid-template: "choices onward" auto "panel panel" 1fr / minmax(0, 1fr) auto;
-  gap: 0.5rem 2rem;
+  gap: 0.5rem min(2rem, 2.5vw);
   width: min(100%, 76rem);
   margin-inline: auto;
   padding: clamp(0.25rem, 2dvh, 1rem) clamp(0.75rem, 3vw, 2.5rem);
   animation: appear 0.5s;
 }
 
-.choices { grid-area: choices }
+.choices { grid-area: choices; container-type: inline-size }
 .onward { grid-area: onward; align-self: center }
+
+/* A large flock's tabs share out a narrow strip, and then give up their icons. */
+@container (max-width: 30rem) {
+  .crowded :global([role=tablist]) { column-gap: 0 }
+  .crowded :global([role=tab]) { flex: auto; justify-content: center }
+}
+
+@container (max-width: 24rem) {
+  .crowded :global(svg) { display: none }
+}
 
 .panel {
   grid-area: panel;

@@ -204,6 +204,24 @@ test "the first screen's bird and buttons need no scrolling, whatever is kept" {
   expect not tab.overflows_horizontally(css("html, button"))
 }
 
+fn open_first_screen(rescues: Int, has_touch_screen: Bool) -> BrowserTab {
+  tab = open_blank_tab()
+  if has_touch_screen { tab.add_touch_screen() }
+  if rescues > 0 { tab.store(:local, "evening", kept_after(rescues)) }
+  tab.visit("/?beach=7")
+  tab
+}
+
+test "the first screen's four buttons are in view on a phone that's held sideways" {
+  set_time_limit(120s)
+  tab = open_first_screen(each(1, 8), each(false, true))
+  expect tab.count(css(".story button")) == 4
+  for (width, height) in [(780, 320), (769, 330)] {
+    check_parts(tab, ".story button", width, height)
+    expect not scrolls(tab, height)
+  }
+}
+
 test "the field guide's words, birds and captions need no scrolling" {
   set_time_limit(300s)
   tab = open_first_round(has_touch_screen: true)

@@ -95,10 +95,26 @@ test "saying that a flock is paused moves no patch, and covers nothing" {
 const widths = [320, 375, 439, 440, 499, 500, 560, 639, 640, 659, 660, 749, 750, 1024, 2560]
 const heights = [320, 345, 420, 500, 512, 513, 568, 592, 593, 704, 705, 769, 900, 1440]
 
+fn is_promised(size: (Int, Int)) -> Bool {
+  smallest_windows.any(least => size.0 >= least.0 and size.1 >= least.1)
+}
+
 fn sizes_between() -> List<(Int, Int)> {
-  widths
-    .flat_map(width => heights.map(height => (width, height)))
-    .filter(size => smallest_windows.any(least => size.0 >= least.0 and size.1 >= least.1))
+  widths.flat_map(width => heights.map(height => (width, height))).filter(is_promised)
+}
+
+// Styles change at whole rems, and have least room just past one. So these are the shortest
+// promised window just past each rem of width, and the narrowest just past each rem of height.
+// Unlike the lists above, they needn't be told where a style changes.
+fn tightest_windows() -> List<(Int, Int)> {
+  lengths = List.filled_by(61, rems => 16 * (20 + rems) + 1)
+  shortest = lengths.filter_map(
+    width => [320, 500, 568].map(height => (width, height)).first_where(is_promised)
+  )
+  narrowest = lengths.filter_map(
+    height => [320, 440, 640].map(width => (width, height)).first_where(is_promised)
+  )
+  shortest + narrowest
 }
 
 test "the largest flock fits at all the sizes between, even with a touch screen's larger buttons" {
@@ -127,7 +143,7 @@ fn is_playable(patch: BoundingBox) -> Bool { patch.width >= 160.0 and patch.heig
 // The windows in which any of these parts would have to be scrolled to, within `frame` or the page.
 fn windows_that_cut_off(tab: BrowserTab, parts: Str, frame: Str = "main") -> List<(Int, Int)> {
   var found = List<(Int, Int)>()
-  for (width, height) in sizes_between() {
+  for (width, height) in sizes_between() + tightest_windows() {
     tab.resize(width, height)
     outer = tab.bounding_box(css(frame))
     bottom = min(F64(height), outer.y + outer.height)
@@ -147,7 +163,9 @@ test "the replay's verdict, its tabs, its bird, its slider and the way on need n
   wait(1s)
   tab.click("Rescue Dune")
   wait_for_replay(tab)
-  for (width, height) in sizes_between() { check_parts(tab, replay_parts, width, height) }
+  for (width, height) in sizes_between() + tightest_windows() {
+    check_parts(tab, replay_parts, width, height)
+  }
 }
 
 fn check_tabs(tab: BrowserTab, count: Int, width: Int, height: Int) {
@@ -191,25 +209,22 @@ test "the field guide's tabs are in view in every window" {
   for (width, height) in sizes_between() { check_tabs(tab, 3, width, height) }
 }
 
-test "the first screen's bird and buttons need no scrolling, whatever is kept" {
-  set_time_limit(300s)
-  rescues = each(0, 7, 8)
-  tab = open_blank_tab()
-  tab.add_touch_screen()
-  if rescues > 0 { tab.store(:local, "evening", kept_after(rescues)) }
-  tab.visit("/")
-  expect tab.count(css(".story button")) == if rescues > 0 { 4 } else { 3 }
-  expect windows_that_cut_off(tab, "main, h1, .host canvas, button") == []
-  tab.resize(320, 568)
-  expect not tab.overflows_horizontally(css("html, button"))
-}
-
 fn open_first_screen(rescues: Int, has_touch_screen: Bool) -> BrowserTab {
   tab = open_blank_tab()
   if has_touch_screen { tab.add_touch_screen() }
   if rescues > 0 { tab.store(:local, "evening", kept_after(rescues)) }
   tab.visit("/?beach=7")
   tab
+}
+
+test "the first screen's bird and buttons need no scrolling, whatever is kept" {
+  set_time_limit(300s)
+  rescues = each(0, 7, 8)
+  tab = open_first_screen(rescues, each(false, true))
+  expect tab.count(css(".story button")) == if rescues > 0 { 4 } else { 3 }
+  expect windows_that_cut_off(tab, "main, h1, .host canvas, button") == []
+  tab.resize(320, 568)
+  expect not tab.overflows_horizontally(css("html, button"))
 }
 
 test "the first screen's four buttons are in view on a phone that's held sideways" {
@@ -219,6 +234,17 @@ test "the first screen's four buttons are in view on a phone that's held sideway
   for (width, height) in [(780, 320), (769, 330)] {
     check_parts(tab, ".story button", width, height)
     expect not scrolls(tab, height)
+  }
+}
+
+test "the question and both its answers need no scrolling" {
+  set_time_limit(300s)
+  tab = open_first_screen(7, each(false, true))
+  tab.click("Start over")
+  parts = "dialog h2, dialog p, dialog button"
+  expect tab.count(css(parts)) == 4 and windows_that_cut_off(tab, parts, frame: "dialog") == []
+  for (width, height) in smallest_windows[..] + [(780, 320), (769, 330)] {
+    check_parts(tab, parts, width, height)
   }
 }
 

@@ -55,6 +55,8 @@ It's a web page on 2D canvases, written in Stet. Stet's pages are experimental, 
 
 **Every replay can be seen in dots.** Its slider opens at Feathers. At Dots, the bird has just the dots that it had in its flock, under the protractor. Moving it doesn't disturb the playback, and it keeps its place from one bird's tab to another's.
 
+**The first screen's four buttons are in view** in every promised window, and so is the question.
+
 **Every bird's tab is wholly in view** in the replay, and so are the field guide's, in every promised window, by mouse or touch. In a narrow one, the tabs of four birds or more lose their icons.
 
 **A paused flock says "Paused",** without covering a bird or moving a patch.
@@ -123,7 +125,7 @@ The proofs about painting and saving assume that Stet's page runtime behaves as 
 - Proved: the rows and columns that are chosen have a place for every bird, and fit the sand. They leave patches of 220 by 64 on any sand that's at least 320 by 384, 440 by 312 or 640 by 192. They leave 160 by 48 on any that's 160 wide and has the least height that the page asks for.
 - Only tested: that the styles follow that choice, and leave that much sand. No patch, name or button is cut off or overlaps another, at 12 window sizes in every round and over 150 in the last. That's with the test machine's fonts, at their usual size.
 - Only tested: at the last round's sizes, the replay's verdict, tabs, bird, Dots to Feathers slider and next button need no scrolling, and none covers another. "Paused" covers nothing and moves no patch.
-- Only tested: these need no scrolling either: the first screen, whatever is kept; the field guide's tabs, birds and words; and a practice's choices, paused flock of six and summary. You may have to scroll to the replay's chart, through the log, or to the guide's slider in a window under 420 high.
+- Only tested: these need no scrolling either: the first screen, whatever is kept, and its question; the field guide's tabs, birds and words; and a practice's choices, paused flock of six and summary. You may have to scroll to the replay's chart, through the log, or to the guide's slider in a window under 420 high.
 - Only tested: no word of the top bar or the headline lies over the sun. It's found in its canvas at sunset, when it's highest: on six screens in five windows, and in round 1 at over 150 sizes.
 - Only tested: every dot stays inside its patch. In screenshots of each round, every dot stands out from the sand and nothing else on a patch does, whether the bird is unmarked, marked or paused.
 

@@ -21,8 +21,8 @@
   .title { grid-template-columns: minmax(0, 1fr) minmax(0, 2fr); column-gap: 1rem }
 }
 
-/* In a small one, everything closes up to make room for four buttons. */
-@media (max-height: 48rem) and (max-width: 48rem) {
+/* In a small or a very short one, everything closes up to make room for four buttons. */
+@media (max-height: 48rem) and (max-width: 48rem), (max-height: 24rem) {
   .title { padding-bottom: 0.5rem }
   .host { min-height: 6rem }
   .story { gap: 0.5em; line-height: 1.3 }

@@ -17,7 +17,7 @@ It's a web page on 2D canvases, written in Stet. Stet's pages are experimental, 
 - Carry on opens an undecided round paused, with the same birds, marks and stars. Its clock is where it stopped, or at most a second earlier, and time away doesn't count. A double click on Carry on rescues nobody.
 - A rescue counts from the moment it's made. If the round has had one, Carry on opens its replay.
 - Start over begins round 1, on the link's beach if there's a link, and otherwise on a new one.
-- A link to a different beach offers only that beach. The kept evening is replaced when the warden begins another, and not before.
+- A link to a different beach offers only that beach. The kept evening is replaced when the warden begins another, and not before, which may take a question (below).
 - The evening is saved when a round opens, at a rescue, a mark or a pause, and each second that an undecided round runs.
 - If what's kept is damaged or impossible, the game starts afresh. If the browser can't save, it can still be played, and no warning is shown. If it fails to save a rescue, the kept evening is dropped, so that the round can't be scored again. A browser that crashes may lose its last minute of saves. A best evening that an earlier version saved still counts.
 
@@ -120,7 +120,7 @@ The proofs about painting and saving assume that Stet's page runtime behaves as 
 - Proved: a tuft can stand in just the same places whether its bird is hurt or acting.
 - Only tested: the deal gives hurt birds the same places, joints and routines as actors, and a flock's tufts are the same whichever bird is hurt.
 
-**Every bird stays in view,** with a patch of at least 220 by 64 pixels, in a window that's at least 320 by 568, 440 by 500 or 640 by 320. In a smaller one, a patch shrinks as far as 160 by 48, and then the page scrolls. These sizes grow if the browser's text is enlarged.
+**Every bird stays in view,** with a patch of at least 220 by 64 pixels, in a window that's at least 320 by 568, 440 by 500 or 640 by 320. In a smaller one, a patch shrinks as far as 160 by 48, and then the page scrolls. These sizes grow if the browser's text is enlarged. If it's made smaller, the patches may shrink below them.
 
 - Proved: the rows and columns that are chosen have a place for every bird, and fit the sand. They leave patches of 220 by 64 on any sand that's at least 320 by 384, 440 by 312 or 640 by 192. They leave 160 by 48 on any that's 160 wide and has the least height that the page asks for.
 - Only tested: that the styles follow that choice, and leave that much sand. No patch, name or button is cut off or overlaps another, at 12 window sizes in every round and over 150 in the last. That's with the test machine's fonts, at their usual size.
@@ -138,8 +138,14 @@ The proofs about painting and saving assume that Stet's page runtime behaves as 
 - Proved: a saved evening comes back with the same birds, rescues and stars, unless a link names another beach. That's so long as the clock and the marks saved with it are possible in its round.
 - Proved: nothing that's saved can give an evening that skips a round, has two rescues in one, or rescues or marks a bird that wasn't there.
 - Proved: saving as each second begins loses less than a second of the clock, and never brings back a star.
-- Not proved: that the saved evening is the one that has got furthest. An old tab can save over it, and so can a page that the browser's Back button returns to (see REVIEWS.md). Later rescues are then lost, and their rounds can be scored again.
-- Only tested: that the page saves when it should, with that round's clock and marks, that the text reads back, and that Carry on restores the clock and the marks and opens the right screen. So are two tabs, a double click, and a browser that can't save.
+- Only tested: that the page saves when it should, with that round's clock and marks, that the text reads back, and that Carry on restores the clock and the marks and opens the right screen. So are a double click, and a browser that can't save, which is looked at for a warning on every screen.
+
+**No other page takes back a rescue, and none is thrown away unasked.**
+
+- Proved: a page saves an evening, or scores a rescue in one, only after finding that it still has the turn. Only beginning an evening or carrying on takes the turn.
+- Only tested: that it finds rightly, and that a page without the turn goes to the first screen. In random walks through two tabs, with reloads, links, Back, Forward and storage that fills up, every step is checked for a lost rescue.
+- Proved: a saved evening is at stake from its first rescue until its eighth, and at no other time, so long as its clock and marks are possible. The code that begins an evening runs only when none is at stake, or from the question.
+- Only tested: that the page goes by what's kept at that moment, the question's figures, and that Keep it, Escape, a double click and a held Enter replace nothing. A double click that's slower than half a second was tried once, and has no test.
 
 **Practice is as it was chosen, and leaves the evening alone.**
 
@@ -150,7 +156,7 @@ The proofs about painting and saving assume that Stet's page runtime behaves as 
 - Only tested: that Start saves just the choices, and that the kept evening, the best evening and the log are the same after a practice.
 - Only tested: that the choices are shown, saved and filled in, that a flock is drawn afresh and isn't an evening's, and that the top bar and the summary show those figures. Practice draws from a stream of random numbers that no round uses, so it could match an evening's flock only by chance.
 
-The slow motion, the feathers, the protractor, the chart, the clock, the words, the controls, the total of stars and the saved best are only tested. Two things are checked as the page runs: what's kept, each time that it's read, and a tuft's place, each time that a flock is dealt. No test says how hard a slip is for a person to notice, and nobody has playtested the difficulty.
+The slow motion, the feathers, the protractor, the chart, the clock, the words, the controls, the total of stars and the saved best are only tested. Three things are checked as the page runs: what's kept, each time that it's read; whose turn it is, at each save and rescue; and a tuft's place, each time that a flock is dealt. No test says how hard a slip is for a person to notice, and nobody has playtested the difficulty.
 
 ## The code
 
@@ -161,8 +167,9 @@ The slow motion, the feathers, the protractor, the chart, the clock, the words, 
 | paint/ | Draws dots, feathers, tufts, scenery and the chart. |
 | views/ | The screens, each with its styles. |
 | game.stet | The state, what the warden can do to it, and when it's saved. |
+| turn.stet | Which page has the evening, by a name that's stored beside it. |
 | seeds.stet | Where practice flocks get their random numbers, which a test can settle. |
 
 A Stet test can't read a screenshot, so site/host/screenshots.mjs does that for site/src/visibility.tests, which test/visibility.sh runs. It's no part of the page.
 
-The page uses Stet's look, icons, tabs, dialog and shortcuts. It leaves out extra/data_table, since the closing log is a gallery of moving birds and a practice's summary is three figures, and tooltips, since a popup could cover a slip. Practice's choices are too few to need a combobox, and each slider has one thumb, so those are the browser's own controls. The field guide gives the keys in one sentence, where the shortcuts' help sheet would have two rows for each bird.
+The page uses Stet's look, icons, tabs, dialog and shortcuts. It leaves out extra/data_table, since the closing log is a gallery of moving birds and a practice's summary is three figures, and tooltips, since a popup could cover a slip. Practice's choices are too few to need a combobox, and each slider has one thumb, so those are the browser's own controls. The question is an AlertDialog, since the words of `dialog.confirm` can't follow another tab's play. The field guide gives the keys in one sentence, where the shortcuts' help sheet would have two rows for each bird.

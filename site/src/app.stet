@@ -4,6 +4,7 @@ import ./keys
 import ./paint/lights { paint_lights }
 import ./paint/patch
 import ./paint/tuft { paint_tuft }
+import ./rules/evening { Evening }
 import ./rules/levels { round_count }
 import ./seeds { RandomSeeds, Seeds }
 import ./turn
@@ -42,6 +43,10 @@ claim never uses Storage.set except [
   game.keep_best,
   game.start_practice,
 ]
+
+// These two claim that they save and score only on this page's turn.
+claim never uses turn.save except [game.keep_evening, game.rescue_in_evening]
+claim never uses Evening.rescue except [game.rescue_in_evening]
 
 // A page takes the turn only when the warden begins an evening there, or carries on.
 claim never uses turn.take_over except [game.start_evening, game.carry_on]

@@ -121,7 +121,7 @@ fn take_turn() {
   if @practice is none { turn.take_over() }
 }
 
-// If another page has taken the turn, this goes to the first screen, as a reload would.
+// If another page has taken the turn, this returns false and goes to the first screen.
 fn confirm_turn() -> Bool {
   if turn.is_ours() { return true }
   @screen = :title
@@ -220,6 +220,7 @@ pub fn rescue(place: Int) {
   }
 }
 
+// Returns false if no rescue was made.
 fn rescue_in_evening(place: Int) -> Bool {
   proved require @practice is none
   claim before Evening.rescue { last turn.is_ours returned true }

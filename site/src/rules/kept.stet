@@ -53,8 +53,6 @@ pub proof fn rescues_are_at_stake(evening: Evening, time: Size, marked: Set<Int>
 
   spec at_stake = Kept.of(evening, time, marked).at_stake()
   claim if 1 <= evening.rescues.size <= 7 { at_stake == evening } else { at_stake is none }
-
-  an_evening_comes_back(evening, time, marked, none)
 }
 
 // A running clock is saved whenever this stops being true of its last save and the present.

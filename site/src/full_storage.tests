@@ -1,6 +1,6 @@
 // A browser that can't save can still be played, and shows no warning.
-import test_tabs { BrowserTab, css, open_blank_tab, role, wait }
-import ./warden { go_to_next_round, hurt_birds, kept_after, wait_for_replay }
+import test_tabs { BrowserTab, css, role, wait }
+import ./warden { go_to_next_round, hurt_birds, kept_after, open_page, wait_for_replay }
 
 with test_tabs
 
@@ -10,12 +10,7 @@ fn shows_warning(tab: BrowserTab) -> Bool {
 
 test "a whole evening with storage full shows no warning, and its log opens at a tap" {
   set_time_limit(120s)
-  tab = open_blank_tab()
-  tab.add_touch_screen()
-  tab.set_storage_full(true)
-  tab.resize(390, 740)
-  tab.visit("/?beach=7")
-  tab.set_frame_rate(20)
+  tab = open_page("/?beach=7", is_storage_full: true, has_touch_screen: true, window: (390, 740))
   tab.click("Begin the watch")
   for index, name in hurt_birds {
     if index > 0 { go_to_next_round(tab) }
@@ -41,10 +36,7 @@ const tour: List<Text> = [
 test "no screen shows a warning, whichever of the page's saves fail" {
   set_time_limit(120s)
   is_full_first = each(false, true)
-  tab = open_blank_tab()
-  tab.store(:local, "evening", kept_after(6))
-  tab.visit("/")
-  tab.set_frame_rate(20)
+  tab = open_page("/", kept: kept_after(6))
 
   // Between the two runs, each press is made once with storage full and once with it free.
   for at, button in tour {

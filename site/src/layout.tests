@@ -1,13 +1,13 @@
 // figure/arrangement.stet proves that the patches fit the sand. These check that the styles follow
 // it, and leave it enough sand.
-import test_tabs { BoundingBox, BrowserTab, TestColor, css, open_blank_tab, role, wait }
+import test_tabs { BoundingBox, BrowserTab, TestColor, css, role, wait }
 import ./rules/anatomy { Limb }
 import ./rules/bird { Skill }
 import ./rules/levels { Level }
 import ./seeds { RandomSeeds, Seeds }
 import ./warden {
-  choose, draw_flock, practice, hurt_birds, kept_after, open_first_round, open_last_round,
-  start_in_grass, wait_for_replay,
+  choose, draw_flock, hurt_birds, kept_after, open_first_round, open_last_round, open_page,
+  practice, start_in_grass, wait_for_replay,
 }
 
 with test_tabs
@@ -175,12 +175,7 @@ fn check_tabs(tab: BrowserTab, count: Int, width: Int, height: Int) {
 
 test "all six birds' tabs are in view in a small window, in round 8 and in practice" {
   set_time_limit(300s)
-  has_touch_screen = each(false, true)
-  tab = open_blank_tab()
-  if has_touch_screen { tab.add_touch_screen() }
-  tab.store(:local, "evening", kept_after(7))
-  tab.visit("/?beach=7")
-  tab.set_frame_rate(20)
+  tab = open_page("/?beach=7", kept: kept_after(7), has_touch_screen: each(false, true))
   tab.resize(440, 500)
   if each(false, true) {
     tab.click("Practice")
@@ -209,18 +204,11 @@ test "the field guide's tabs are in view in every window" {
   for (width, height) in sizes_between() { check_tabs(tab, 3, width, height) }
 }
 
-fn open_first_screen(rescues: Int, has_touch_screen: Bool) -> BrowserTab {
-  tab = open_blank_tab()
-  if has_touch_screen { tab.add_touch_screen() }
-  if rescues > 0 { tab.store(:local, "evening", kept_after(rescues)) }
-  tab.visit("/?beach=7")
-  tab
-}
-
 test "the first screen's bird and buttons need no scrolling, whatever is kept" {
   set_time_limit(300s)
   rescues = each(0, 7, 8)
-  tab = open_first_screen(rescues, each(false, true))
+  kept: Text? = if rescues > 0 { kept_after(rescues) } else { none }
+  tab = open_page("/?beach=7", kept: kept, has_touch_screen: each(false, true))
   expect tab.count(css(".story button")) == if rescues > 0 { 4 } else { 3 }
   expect windows_that_cut_off(tab, "main, h1, .host canvas, button") == []
   tab.resize(320, 568)
@@ -229,7 +217,7 @@ test "the first screen's bird and buttons need no scrolling, whatever is kept" {
 
 test "the first screen's four buttons are in view on a phone that's held sideways" {
   set_time_limit(120s)
-  tab = open_first_screen(each(1, 8), each(false, true))
+  tab = open_page("/?beach=7", kept: kept_after(each(1, 8)), has_touch_screen: each(false, true))
   expect tab.count(css(".story button")) == 4
   for (width, height) in [(780, 320), (769, 330)] {
     check_parts(tab, ".story button", width, height)
@@ -239,7 +227,7 @@ test "the first screen's four buttons are in view on a phone that's held sideway
 
 test "the question and both its answers need no scrolling" {
   set_time_limit(300s)
-  tab = open_first_screen(7, each(false, true))
+  tab = open_page("/?beach=7", kept: kept_after(7), has_touch_screen: each(false, true))
   tab.click("Start over")
   parts = "dialog h2, dialog p, dialog button"
   expect tab.count(css(parts)) == 4 and windows_that_cut_off(tab, parts, frame: "dialog") == []
@@ -268,12 +256,8 @@ test "the field guide's slider and keys need scrolling only in the shortest wind
   expect cut_off.filter(((_, height)) => height >= 420) == []
 }
 
-fn open_choices() -> BrowserTab {
-  tab = open_blank_tab()
-  tab.add_touch_screen()
-  tab.store(:local, "evening", kept_after(1))
-  tab.visit("/")
-  tab.set_frame_rate(20)
+fn open_choices_by_touch() -> BrowserTab {
+  tab = open_page("/", kept: kept_after(1), has_touch_screen: true)
   tab.click("Practice")
   tab
 }
@@ -291,12 +275,12 @@ fn check_whole_screen(tab: BrowserTab, parts: Str) {
 
 test "the choices need no scrolling" {
   set_time_limit(300s)
-  check_whole_screen(open_choices(), "label, legend, form button")
+  check_whole_screen(open_choices_by_touch(), "label, legend, form button")
 }
 
 test "a paused practice flock fits the smallest windows, whatever its heading says" {
   set_time_limit(300s)
-  tab = open_choices()
+  tab = open_choices_by_touch()
   for limb in [none, some(Limb.leg), some(Limb.wing), some(Limb.neck)] {
     for skill in Skill.all {
       choose(tab, Level { birds: 6, dots: 12, skill, limb })
@@ -312,7 +296,7 @@ test "a paused practice flock fits the smallest windows, whatever its heading sa
 test "a flock of six in the grass needs no scrolling, and has no word over the sun"
     with Seeds = RandomSeeds {} {
   set_time_limit(120s)
-  tab = open_choices()
+  tab = open_choices_by_touch()
   _ = start_in_grass(tab, Level { birds: 6, dots: 12, skill: :novice, limb: none }, 1)
   for (width, height) in smallest_windows[..] + other_windows {
     check_ample_layout(tab, width, height, 6)
@@ -324,7 +308,7 @@ test "a flock of six in the grass needs no scrolling, and has no word over the s
 
 // This ends in the twelfth flock, with a wide tally and 12 dots. Its hurt bird is Cove.
 fn open_long_practice() -> BrowserTab {
-  tab = open_choices()
+  tab = open_choices_by_touch()
   plan = Level { birds: 6, dots: 12, skill: :novice, limb: none }
   choose(tab, plan)
   tab.click("Dots follow my progress")
@@ -388,10 +372,7 @@ fn check_sun(tab: BrowserTab, windows: [(Int, Int)]) {
 test "no word lies over the sun, on any screen that opens at sunset" {
   set_time_limit(300s)
   windows = smallest_windows[..] + [(390, 740), (1280, 800)]
-  tab = open_blank_tab()
-  tab.add_touch_screen()
-  tab.visit("/?beach=7")
-  tab.set_frame_rate(20)
+  tab = open_page("/?beach=7", has_touch_screen: true)
   for button in ["Practice", "Start", "Rescue Ash", "End practice", "Done", "Begin the watch"] {
     check_sun(tab, windows)
     wait(100ms)

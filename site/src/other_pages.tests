@@ -1,8 +1,8 @@
 // An evening is played in one page at a time.
-import test_tabs { BrowserTab, css, open_blank_tab, open_tab, wait }
+import test_tabs { BrowserTab, css, open_tab, wait }
 import ./warden {
-  choices, go_to_next_round, kept_after, nothing_to_carry_on, open_first_round, open_second_round,
-  progress, wait_for_replay,
+  choices, go_to_next_round, kept_after, nothing_to_carry_on, open_first_round, open_page,
+  open_second_round, progress, wait_for_replay,
 }
 
 with test_tabs
@@ -46,8 +46,7 @@ test "an old tab goes to the first screen, and a practice in another goes on" {
   if left_in == "pause" { first.click("Pause") }
   first.hide()
 
-  practicing = open_tab("/")
-  practicing.set_frame_rate(20)
+  practicing = open_page("/")
   for button in ["Practice", "Start", "Pause", "Rescue Ash"] { practicing.click(button) }
   wait_for_replay(practicing)
   practicing.click("Next flock")
@@ -81,10 +80,7 @@ test "a page that hasn't heard of another's turn saves and scores nothing, whate
     (1, "Next round"),
     (7, "See your log"),
   )
-  tab = open_blank_tab()
-  tab.store(:local, "evening", kept_after(rescues))
-  tab.visit("/")
-  tab.set_frame_rate(20)
+  tab = open_page("/", kept: kept_after(rescues))
   tab.click(css(".primary"))
   tab.click("Resume")
   if button is "Next round" | "See your log" {
@@ -144,10 +140,7 @@ test "with storage full, Carry on still moves the evening, and the old tab offer
 }
 
 test "looking at the log doesn't disturb the last replay in another tab" {
-  watching = open_blank_tab()
-  watching.store(:local, "evening", kept_after(7))
-  watching.visit("/")
-  watching.set_frame_rate(20)
+  watching = open_page("/", kept: kept_after(7))
   for button in ["Carry on: round 8", "Resume", "Rescue Dune"] { watching.click(button) }
   wait_for_replay(watching)
   open_tab("/").click("See your log")

@@ -1,12 +1,12 @@
 // Practice, from its choices to its summary.
-import test_tabs { BrowserTab, css, open_tab, role, wait }
+import test_tabs { css, role, wait }
 import ./figure/pose { Pose }
 import ./rules/anatomy { Dot }
 import ./rules/levels { Level }
 import ./seeds { RandomSeeds, Seeds }
 import ./warden {
-  choose, chosen, colors_in_patch, draw_flock, is_light, patch, practice, progress, shows_flock,
-  wait_for_replay,
+  choose, chosen, colors_in_patch, draw_flock, is_light, open_choices, patch, practice, progress,
+  shows_flock, wait_for_replay,
 }
 import ./words { names }
 
@@ -14,13 +14,6 @@ with test_tabs
 with Seeds = RandomSeeds {}
 
 const usual = Level { birds: 3, dots: 8, skill: :novice, limb: none }
-
-fn open_choices() -> BrowserTab {
-  tab = open_tab("/?beach=7")
-  tab.set_frame_rate(20)
-  tab.click("Practice")
-  tab
-}
 
 test "a flock is as it was chosen, and has no stars or countdown" {
   set_time_limit(300s)

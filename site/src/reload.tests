@@ -1,10 +1,10 @@
 // An evening outlasts a reload.
-import test_tabs { BrowserTab, becomes_true, css, open_blank_tab, open_tab, role, wait }
+import test_tabs { BrowserTab, becomes_true, css, open_tab, role, wait }
 import ./rules/levels { level }
 import ./rules/round { Round }
 import ./warden {
-  choices, choose, chosen, wait_for_replay, go_to_next_round, hurt_birds, kept_after,
-  nothing_to_carry_on, open_first_round, open_second_round, patch, progress, shows_flock,
+  choices, choose, chosen, go_to_next_round, hurt_birds, kept_after, nothing_to_carry_on,
+  open_first_round, open_page, open_second_round, patch, progress, shows_flock, wait_for_replay,
 }
 
 with test_tabs
@@ -168,9 +168,7 @@ test "a damaged or impossible evening is left behind, and round 1 plays as usual
     sound.replace(`"picked":1`, `"picked":2`),
     sound.replace(`"index":1`, `"index":8`),
   )
-  tab = open_blank_tab()
-  tab.store(:local, "evening", sound)
-  tab.visit("/?beach=7")
+  tab = open_page("/?beach=7", kept: sound)
   expect choices(tab)[0] == "Carry on: round 2"
   tab.store(:local, "evening", damaged)
   tab.reload()
@@ -185,10 +183,8 @@ test "a damaged or impossible evening is left behind, and round 1 plays as usual
 
 test "a double click on Carry on does nothing more, whatever comes under the pointer" {
   set_time_limit(120s)
-  tab = open_blank_tab()
   (rescues, stars) = each((1, "3 stars"), (7, "21 stars"))
-  tab.store(:local, "evening", kept_after(rescues))
-  tab.visit("/")
+  tab = open_page("/", kept: kept_after(rescues))
   for (width, height) in [(1280, 800), (320, 568), (640, 320), (390, 740), (820, 1180)] {
     tab.resize(width, height)
     tab.double_click(css(".primary"))
@@ -199,9 +195,7 @@ test "a double click on Carry on does nothing more, whatever comes under the poi
 }
 
 test "a stray click just after Carry on rescues nobody, but a later one does" {
-  tab = open_blank_tab()
-  tab.store(:local, "evening", kept_after(1))
-  tab.visit("/")
+  tab = open_page("/", kept: kept_after(1))
   tab.click("Carry on: round 2")
   wait(400ms)
   tab.click(patch(0))
@@ -233,9 +227,7 @@ test "with two tabs, the last to begin has the evening, and their evenings aren'
 }
 
 test "Carry on opens what was saved last, even if this tab hadn't heard of it" {
-  tab = open_blank_tab()
-  tab.store(:local, "evening", kept_after(1))
-  tab.visit("/")
+  tab = open_page("/", kept: kept_after(1))
   tab.store(:local, "evening", kept_after(2))
   expect becomes_true(1s, () => choices(tab)[0] == "Carry on: round 3")
   tab.store(:local, "evening", kept_after(4), is_heard: false)
@@ -244,10 +236,7 @@ test "Carry on opens what was saved last, even if this tab hadn't heard of it" {
 }
 
 test "a browser that can't save can still be played, with nothing over the birds" {
-  tab = open_blank_tab()
-  tab.set_storage_full(true)
-  tab.visit("/?beach=7")
-  tab.set_frame_rate(20)
+  tab = open_page("/?beach=7", is_storage_full: true)
   tab.click("Begin the watch")
   wait(2s)
   tab.click("Mark Ash as acting")
@@ -272,9 +261,9 @@ test "a rescue that couldn't be saved doesn't leave its round to be played again
 }
 
 test "a best evening from before evenings were kept still counts" {
-  tab = open_blank_tab()
+  tab = open_page("/")
   tab.store(:local, "logbook", `{"best_stars":23}`)
-  tab.visit("/")
+  tab.reload()
   expect choices(tab) == nothing_to_carry_on
   tab.store(:local, "evening", kept_after(8).replace(`"picked":2`, `"picked":0`))
   tab.reload()
@@ -329,8 +318,7 @@ test "practice leaves the kept evening as it was, whether it's ended or reloaded
 
 test "practice in one tab doesn't save over the evening in another" {
   watching = open_second_round()
-  practicing = open_tab("/?beach=9")
-  practicing.set_frame_rate(20)
+  practicing = open_page("/?beach=9")
   practicing.click("Practice")
   practicing.click("Start")
   wait(1s)
@@ -363,9 +351,7 @@ test "in a browser that can't save, practice shows no notice and doesn't drop th
 test "a second press on Back or Done doesn't begin an evening over the kept one" {
   set_time_limit(120s)
   kept = kept_after(each(1, 8))
-  tab = open_blank_tab()
-  tab.store(:local, "evening", kept)
-  tab.visit("/")
+  tab = open_page("/", kept: kept)
   tab.set_frame_rate(5)
   for (width, height) in [(1280, 800), (320, 568), (640, 320), (440, 500)] {
     tab.resize(width, height)

@@ -1,6 +1,6 @@
 // An unfinished evening that has had a rescue is replaced only when the warden says so.
-import test_tabs { BrowserTab, css, open_blank_tab, open_tab, wait }
-import ./warden { choices, kept_after, nothing_to_carry_on, open_second_round, progress }
+import test_tabs { BrowserTab, css, open_tab, wait }
+import ./warden { choices, kept_after, nothing_to_carry_on, open_page, open_second_round, progress }
 
 with test_tabs
 
@@ -8,14 +8,6 @@ const first_round: List<Text> = ["Round 1 of 8", "12 dots", "0 stars"]
 
 // What the question says of the kept evening, if it's being asked.
 fn question(tab: BrowserTab) -> List<Text> { tab.texts(css("dialog strong")) }
-
-fn open_with(kept: Str) -> BrowserTab {
-  tab = open_blank_tab()
-  tab.store(:local, "evening", kept)
-  tab.visit("/?beach=7")
-  tab.set_frame_rate(20)
-  tab
-}
 
 test "Start over asks, and only Replace it replaces the evening" {
   set_time_limit(120s)
@@ -76,14 +68,14 @@ test "nothing is asked if the kept evening has had no rescue, or its eighth" {
     (8, ["Begin the watch"][..]),
     (8, ["See your log", "Watch another beach"][..]),
   )
-  tab = open_with(kept_after(rescues))
+  tab = open_page("/?beach=7", kept: kept_after(rescues))
   for button in buttons { tab.click(button) }
   expect progress(tab) == first_round and question(tab) == []
 }
 
 test "Watch another beach asks once another tab has made a rescue" {
   set_time_limit(120s)
-  log = open_with(kept_after(8))
+  log = open_page("/?beach=7", kept: kept_after(8))
   log.click("See your log")
   second = open_tab("/?beach=7")
   for button in ["Begin the watch", "Pause", "Rescue Ash"] { second.click(button) }
@@ -100,7 +92,7 @@ test "Watch another beach asks once another tab has made a rescue" {
 }
 
 test "the question is about what's kept now, even if this tab hadn't heard of it" {
-  tab = open_with(kept_after(0))
+  tab = open_page("/?beach=7", kept: kept_after(0))
   tab.store(:local, "evening", kept_after(2), is_heard: false)
   tab.click("Start over")
   expect question(tab) == ["round 3", "6 stars"]
@@ -116,7 +108,7 @@ test "the question is about what's kept now, even if this tab hadn't heard of it
 }
 
 test "a double click replaces nothing, even where Replace it comes under the pointer" {
-  tab = open_with(kept_after(1))
+  tab = open_page("/?beach=7", kept: kept_after(1))
   tab.resize(640, 320)
   tab.click("Start over")
   above = tab.bounding_box("Replace it")

@@ -1,5 +1,5 @@
 // Practice with Tall grass on, read back from the patches' canvases.
-import test_tabs { BrowserTab, TestColor, css, open_tab, wait }
+import test_tabs { BrowserTab, TestColor, css, wait }
 import ./figure/grass { Tuft }
 import ./figure/playhead { round_time }
 import ./figure/point { Point }
@@ -8,21 +8,14 @@ import ./rules/anatomy { Dot, Limb }
 import ./rules/levels { Level }
 import ./seeds { RandomSeeds, Seeds }
 import ./warden {
-  choose, chosen, colors_in_patch, draw_flock, go_to_next_round, is_light, open_first_round, patch,
-  pixel_in_patch, progress, shows_flock, start_in_grass, wait_for_replay,
+  chosen, colors_in_patch, draw_flock, go_to_next_round, is_light, open_choices, open_first_round,
+  patch, pixel_in_patch, progress, shows_flock, start_in_grass, wait_for_replay,
 }
 
 with test_tabs
 with Seeds = RandomSeeds {}
 
 const six_birds = Level { birds: 6, dots: 12, skill: :novice, limb: none }
-
-fn open_choices() -> BrowserTab {
-  tab = open_tab("/?beach=7")
-  tab.set_frame_rate(20)
-  tab.click("Practice")
-  tab
-}
 
 // Dots, halos and feathers are all redder than this, and the sand is bluer.
 fn is_grass(color: TestColor) -> Bool {

@@ -3,7 +3,7 @@
 //
 // A plain `stet test` may not start the program that reads them, so `browser_only` leaves these out
 // of it, and test/visibility.sh runs them.
-import test_tabs { BrowserTab, browser_only, open_tab, wait }
+import test_tabs { BrowserTab, browser_only, wait }
 import ./figure/grass { Tuft }
 import ./figure/point { Point }
 import ./figure/pose { Pose }
@@ -11,7 +11,7 @@ import ./rules/levels { Level }
 import ./rules/round { Round }
 import ./seeds { RandomSeeds, Seeds }
 import ./warden {
-  go_to_next_round, open_first_round, patch, pixel_in_patch, scale_of, start_in_grass,
+  go_to_next_round, open_first_round, open_page, patch, pixel_in_patch, scale_of, start_in_grass,
 }
 import ./words { names }
 
@@ -105,8 +105,7 @@ test "each bird's dots show, and nothing else on its patch does, even once it's 
 test "in the grass, only the dots that are clear of a tuft show" with Seeds = RandomSeeds {} {
   browser_only()
   set_time_limit(300s)
-  tab = open_tab("/")
-  tab.set_frame_rate(20)
+  tab = open_page("/")
   tab.click("Practice")
   practice = start_in_grass(tab, Level { birds: 6, dots: 12, skill: :novice, limb: none }, 1)
   for index, (width, height) in windows {

@@ -1,9 +1,9 @@
 // A warden wanders at random among tabs and their histories, and these check each step for harm.
 import json
 import random { Rng }
-import test_tabs { BrowserTab, css, open_blank_tab, wait }
+import test_tabs { BrowserTab, css, wait }
 import ./rules/kept { Kept }
-import ./warden { kept_after, progress, wait_for_replay }
+import ./warden { kept_after, open_page, progress, wait_for_replay }
 
 with test_tabs
 
@@ -91,15 +91,8 @@ fn Visitor.take_step(edit self, edit rng: Rng) -> Deed {
 
 // The wandering starts a few rounds from the end, so that some evenings reach their log.
 fn open_tabs() -> List<Visitor> {
-  tabs = List.filled_by(2, _ => open_blank_tab())
-  tabs[0].store(:local, "evening", kept_after(5))
-  for tab in tabs {
-    tab.resize(440, 500)
-    tab.visit("/")
-    tab.set_frame_rate(20)
-  }
-
-  tabs.map(tab => Visitor { tab })
+  first = open_page("/", kept: kept_after(5), window: (440, 500))
+  [first, open_page("/", window: (440, 500))].map(tab => Visitor { tab })
 }
 
 fn has_every_rescue(now: Kept?, earlier: Kept?) -> Bool {

@@ -11,13 +11,34 @@ import ./words { names }
 // These are the hurt birds of beach 7, round by round.
 pub const hurt_birds: List<Text> = ["Bay", "Cove", "Cove", "Dune", "Dune", "Cove", "Cove", "Dune"]
 
-pub fn open_first_round(beach: Int = 7, has_touch_screen: Bool = false) -> BrowserTab {
+// Opens a tab whose device and storage are set up before the page loads.
+pub fn open_page(
+  address: Str,
+  kept: Str? = none,
+  is_storage_full: Bool = false,
+  has_touch_screen: Bool = false,
+  window: (Int, Int)? = none,
+) -> BrowserTab {
   tab = open_blank_tab()
+  if kept is not none { tab.store(:local, "evening", kept) }
+  if is_storage_full { tab.set_storage_full(true) }
   if has_touch_screen { tab.add_touch_screen() }
-  tab.visit("/?beach={beach}")
+  if window is some((width, height)) { tab.resize(width, height) }
+  tab.visit(address)
 
   // These are the fewest frames at which the birds move at their true speed.
   tab.set_frame_rate(20)
+  tab
+}
+
+pub fn open_choices() -> BrowserTab {
+  tab = open_page("/?beach=7")
+  tab.click("Practice")
+  tab
+}
+
+pub fn open_first_round(beach: Int = 7, has_touch_screen: Bool = false) -> BrowserTab {
+  tab = open_page("/?beach={beach}", has_touch_screen: has_touch_screen)
   tab.click("Begin the watch")
   wait(1s)
   tab

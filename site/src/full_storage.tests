@@ -1,6 +1,6 @@
 // A browser that can't save can still be played, and shows no warning.
 import test_tabs { BrowserTab, css, role, wait }
-import ./warden { go_to_next_round, hurt_birds, kept_after, open_page, wait_for_replay }
+import ./warden { hurt_birds, kept_after, open_page, play_rounds, wait_for_replay }
 
 with test_tabs
 
@@ -12,13 +12,7 @@ test "a whole evening with storage full shows no warning, and its log opens at a
   set_time_limit(120s)
   tab = open_page("/?beach=7", is_storage_full: true, has_touch_screen: true, window: (390, 740))
   tab.click("Begin the watch")
-  for index, name in hurt_birds {
-    if index > 0 { go_to_next_round(tab) }
-    wait(1s)
-    tab.click("Rescue {name}")
-    expect not shows_warning(tab)
-  }
-
+  always(() => not shows_warning(tab), () => play_rounds(tab, hurt_birds))
   wait_for_replay(tab)
   tab.tap("See your log")
   expect tab.texts(css(".headline p, .best"))

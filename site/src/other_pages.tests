@@ -2,7 +2,7 @@
 import test_tabs { BrowserTab, css, open_tab, wait }
 import ./warden {
   choices, go_to_next_round, kept_after, nothing_to_carry_on, open_first_round, open_page,
-  open_second_round, progress, wait_for_replay,
+  open_second_round, play_rounds, progress, wait_for_replay,
 }
 
 with test_tabs
@@ -16,11 +16,8 @@ fn carry_on_to_round_4(tab: BrowserTab) {
   tab.set_frame_rate(20)
   tab.click(css(".primary"))
   if tab.is_visible(css(".replay")) { tab.click("Next round") }
-  for name in ["Ash", "Cove"] {
-    wait(1s)
-    tab.click("Rescue {name}")
-    go_to_next_round(tab)
-  }
+  play_rounds(tab, ["Ash", "Cove"])
+  go_to_next_round(tab)
 }
 
 test "Back to a round that has been played since takes back no rescue" {

@@ -4,7 +4,8 @@ import ./rules/levels { level }
 import ./rules/round { Round }
 import ./warden {
   choices, choose, chosen, go_to_next_round, hurt_birds, kept_after, nothing_to_carry_on,
-  open_first_round, open_page, open_second_round, patch, progress, shows_flock, wait_for_replay,
+  open_first_round, open_page, open_second_round, patch, play_rounds, progress, shows_flock,
+  wait_for_replay,
 }
 
 with test_tabs
@@ -137,12 +138,7 @@ test "with no link, Start over is on a new beach" {
 test "an evening that's over keeps its log, until another is begun" {
   set_time_limit(120s)
   tab = open_first_round()
-  for index, name in hurt_birds {
-    if index > 0 { go_to_next_round(tab) }
-    wait(1s)
-    tab.click("Rescue {name}")
-  }
-
+  play_rounds(tab, hurt_birds)
   tab.reload()
   expect choices(tab) == ["Begin the watch", "See your log", "Practice", "Show me how"]
   tab.click("See your log")

@@ -9,7 +9,7 @@ import ./rules/levels { Level }
 import ./seeds { RandomSeeds, Seeds }
 import ./warden {
   chosen, colors_in_patch, draw_flock, go_to_next_round, is_light, open_choices, open_first_round,
-  patch, pixel_in_patch, progress, shows_flock, start_in_grass, wait_for_replay,
+  patch, pixel_in_patch, play_to_log, progress, shows_flock, start_in_grass, wait_for_replay,
 }
 
 with test_tabs
@@ -251,13 +251,7 @@ test "an evening has no grass after a practice that had, and Practice this leave
   expect progress(tab) == ["Round 2 of 8", "11 dots", "3 stars"]
   check_bare(tab, 3)
 
-  for name in ["Cove", "Cove", "Ash", "Dune", "Cove", "Cove", "Dune"] {
-    wait(1s)
-    tab.click("Rescue {name}")
-    wait_for_replay(tab)
-    tab.click(css(".onward"))
-  }
-
+  play_to_log(tab, ["Cove", "Cove", "Ash", "Dune", "Cove", "Cove", "Dune"])
   tab.click("Practice this, round 4")
   expect chosen(tab) == "wing 4 9 practiced on" and tab.is_checked("Tall grass")
 }

@@ -11,6 +11,9 @@ import ./words { names }
 // These are the hurt birds of beach 7, round by round.
 pub const hurt_birds: List<Text> = ["Bay", "Cove", "Cove", "Dune", "Dune", "Cove", "Cove", "Dune"]
 
+// These picks are all wrong there.
+pub const always_ash: List<Text> = List.filled(8, "Ash")
+
 // Opens a tab whose device and storage are set up before the page loads.
 pub fn open_page(
   address: Str,
@@ -53,23 +56,37 @@ pub fn go_to_next_round(tab: BrowserTab) {
   tab.click("Next round")
 }
 
+// Rescues each of these birds a second into its round, and stops at the last one's rescue.
+pub fn play_rounds(tab: BrowserTab, picks: [Text]) {
+  for at, name in picks {
+    if at > 0 { go_to_next_round(tab) }
+    wait(1s)
+    tab.click("Rescue {name}")
+  }
+}
+
+// Plays the rest of an evening, and opens its log.
+pub fn play_to_log(tab: BrowserTab, picks: [Text]) {
+  play_rounds(tab, picks)
+  wait_for_replay(tab)
+
+  // The second press mustn't skip past the log.
+  tab.press_in("See your log", "enter")
+  tab.press("enter")
+}
+
 // Bay is rescued at 2 seconds, for 3 stars.
 pub fn open_second_round() -> BrowserTab {
   tab = open_first_round()
-  wait(1s)
-  tab.click("Rescue Bay")
+  play_rounds(tab, ["Bay"])
   go_to_next_round(tab)
   tab
 }
 
 pub fn open_last_round(beach: Int = 7, has_touch_screen: Bool = false) -> BrowserTab {
   tab = open_first_round(beach: beach, has_touch_screen: has_touch_screen)
-  for _ in 0..7 {
-    wait(1s)
-    tab.click("Rescue Ash")
-    go_to_next_round(tab)
-  }
-
+  play_rounds(tab, always_ash[..7])
+  go_to_next_round(tab)
   tab
 }
 

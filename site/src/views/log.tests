@@ -4,26 +4,9 @@ import ../rules/anatomy { Dot }
 import ../rules/levels { Level }
 import ../rules/round { Round }
 import ../seeds { RandomSeeds, Seeds }
-import ../warden {
-  chosen, go_to_next_round, hurt_birds, is_light, open_first_round, practice, wait_for_replay,
-}
+import ../warden { always_ash, chosen, is_light, open_first_round, play_to_log, practice }
 
 with test_tabs
-
-// Ash is never the hurt bird on beach 7.
-fn play_evening(tab: BrowserTab, fooled_in: [Int]) {
-  for index, name in hurt_birds {
-    wait(1s)
-    tab.click(if fooled_in.has(index + 1) { "Rescue Ash" } else { "Rescue {name}" })
-    if index < 7 { go_to_next_round(tab) }
-  }
-
-  wait_for_replay(tab)
-
-  // The second press mustn't skip past the log.
-  tab.press_in("See your log", "enter")
-  tab.press("enter")
-}
 
 // This looks at the middle of the body, which has no dot.
 fn has_feathers(tab: BrowserTab, round: Int) -> Bool {
@@ -35,7 +18,7 @@ fn has_feathers(tab: BrowserTab, round: Int) -> Bool {
 test "the log lists each hurt bird, saves a best score, and offers a link to the same birds" {
   set_time_limit(120s)
   tab = open_first_round()
-  play_evening(tab, [2, 8])
+  play_to_log(tab, ["Bay", "Ash", "Cove", "Dune", "Dune", "Cove", "Cove", "Ash"])
   expect tab.texts(css(".headline > *"))
     == ["A sharp pair of eyes", "You rescued 6 of 8 hurt birds, and earned 18 of 24 stars."]
   expect tab.texts(css(".log li")) == [
@@ -61,7 +44,7 @@ test "a worse evening keeps the old best, and another beach starts afresh" {
   set_time_limit(120s)
   tab = open_first_round()
   tab.store(:local, "logbook", `{"best_stars":20}`)
-  play_evening(tab, [1, 2, 3, 4, 5, 6, 7, 8])
+  play_to_log(tab, always_ash)
   expect tab.texts(css("h1, .best")) == ["Fooled like a fox", "Your best evening: 20 stars"]
   tab.click("Watch another beach")
   expect tab.texts(css(".progress > *")) == ["Round 1 of 8", "12 dots", "0 stars"]
@@ -90,7 +73,7 @@ fn dots_in_portrait(tab: BrowserTab, index: Int, time: Int) -> List<Dot> {
 test "a missed bird has just the dots that it had in its round" {
   set_time_limit(120s)
   tab = open_first_round()
-  play_evening(tab, [1, 2, 3, 4, 5, 6, 7, 8])
+  play_to_log(tab, always_ash)
   wait(1s)
 
   // The clock stopped for the replay, 2650 milliseconds after the rescue, and has run on since.
@@ -104,13 +87,7 @@ test "a missed round can be practiced, and the log is the same afterward"
     with Seeds = RandomSeeds {} {
   set_time_limit(300s)
   tab = open_first_round()
-  for name in ["Bay", "Cove", "Cove", "Ash", "Dune", "Cove", "Cove", "Cove"] {
-    wait(1s)
-    tab.click("Rescue {name}")
-    wait_for_replay(tab)
-    tab.click(css(".onward"))
-  }
-
+  play_to_log(tab, ["Bay", "Cove", "Cove", "Ash", "Dune", "Cove", "Cove", "Cove"])
   (log, kept) = (tab.screen(), tab.stored(:local, "evening"))
   expect tab.texts(css(".log li:has(button) h2")) == ["Round 4: missed", "Round 8: missed"]
   for (button, choices) in [

@@ -1,5 +1,6 @@
 import test_tabs { css, open_tab, wait }
-import ./warden { go_to_next_round, open_first_round, patch }
+import ./pixels { patch }
+import ./warden { go_to_next_round, open_first_round }
 
 with test_tabs
 

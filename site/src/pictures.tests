@@ -1,11 +1,10 @@
 // These read the canvases back, a pixel at a time.
 import test_tabs { css, wait }
 import ./figure/pose { Pose }
+import ./pixels { colors_in_patch, is_light, patch }
 import ./rules/anatomy { Dot }
 import ./rules/round { Round }
-import ./warden {
-  colors_in_patch, is_light, go_to_next_round, open_first_round, open_last_round, patch,
-}
+import ./warden { go_to_next_round, open_first_round, open_last_round }
 
 with test_tabs
 

@@ -1,13 +1,11 @@
 // Practice, from its choices to its summary.
 import test_tabs { css, role, wait }
 import ./figure/pose { Pose }
+import ./pixels { colors_in_patch, is_light, patch, shows_flock }
 import ./rules/anatomy { Dot }
 import ./rules/levels { Level }
 import ./seeds { RandomSeeds, Seeds }
-import ./warden {
-  choose, chosen, colors_in_patch, draw_flock, is_light, open_choices, patch, practice, progress,
-  shows_flock, wait_for_replay,
-}
+import ./warden { choose, chosen, draw_flock, open_choices, practice, progress, wait_for_replay }
 import ./words { names }
 
 with test_tabs

@@ -1,11 +1,11 @@
 // An evening outlasts a reload.
 import test_tabs { BrowserTab, becomes_true, css, open_tab, role, wait }
+import ./pixels { patch, shows_flock }
 import ./rules/levels { level }
 import ./rules/round { Round }
 import ./warden {
   choices, choose, chosen, go_to_next_round, hurt_birds, kept_after, nothing_to_carry_on,
-  open_first_round, open_page, open_second_round, patch, play_rounds, progress, shows_flock,
-  wait_for_replay,
+  open_first_round, open_page, open_second_round, play_rounds, progress, wait_for_replay,
 }
 
 with test_tabs

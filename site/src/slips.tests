@@ -1,13 +1,11 @@
 // These watch whole evenings, and read each actor's dots from its canvas as it slips.
 import test_tabs { BrowserTab, css, wait }
 import ./figure/pose { Pose }
+import ./pixels { colors_in_patch, is_light, patch, pixel_in_patch }
 import ./rules/anatomy { Dot, Joint }
 import ./rules/bird { Bird }
 import ./rules/round { Round }
-import ./warden {
-  colors_in_patch, go_to_next_round, is_light, open_first_round, open_last_round, patch,
-  pixel_in_patch,
-}
+import ./warden { go_to_next_round, open_first_round, open_last_round }
 
 const beaches = [7, 107]
 

@@ -4,12 +4,15 @@ import ./figure/grass { Tuft }
 import ./figure/playhead { round_time }
 import ./figure/point { Point }
 import ./figure/pose { Pose }
+import ./pixels {
+  colors_in_close_up, colors_in_patch, is_light, patch, pixel_in_patch, shows_flock,
+}
 import ./rules/anatomy { Dot, Limb }
 import ./rules/levels { Level }
 import ./seeds { RandomSeeds, Seeds }
 import ./warden {
-  chosen, colors_in_patch, draw_flock, go_to_next_round, is_light, open_choices, open_first_round,
-  patch, pixel_in_patch, play_to_log, progress, shows_flock, start_in_grass, wait_for_replay,
+  chosen, draw_flock, go_to_next_round, open_choices, open_first_round, play_to_log, progress,
+  start_in_grass, wait_for_replay,
 }
 
 with test_tabs
@@ -161,22 +164,15 @@ test "the replay has no grass, and at Dots it has even the dots that the tuft hi
   wait(400ms)
   pose = Pose(bird, round_time(bird, playhead))
   canvas = css(".close-up canvas")
-  box = tab.bounding_box(canvas)
-
-  // The camera follows the hip, and takes in 170 units, with the sand 148 down.
-  scale = box.height / 170.0
   for dot in Dot.all {
     // The protractor covers a dot's middle, and may tint its rim or cross it above or below.
-    expect [-3.35, 3.35].any(down => {
-      rim = (pose.dot(dot) + Point { x: -pose.hip.x, y: 148.0 + down }) * scale
-      color = tab.color_at(canvas, box.width / 2.0 + rim.x, rim.y)
-      color.a > 240 and color.r > 200 and color.b > 200
-    })
+    rims = [-3.35, 3.35].map(down => pose.dot(dot) + Point { x: -pose.hip.x, y: down })
+    expect colors_in_close_up(tab, canvas, rims)
+      .any(color => color.a > 240 and color.r > 200 and color.b > 200)
   }
 
-  for x in -30..30 {
-    expect not is_grass(tab.color_at(canvas, box.width / 2.0 + F64(x) * scale, 88.0 * scale))
-  }
+  across_body = List.filled_by(60, step => Point { x: F64(step - 30), y: -60.0 })
+  expect not colors_in_close_up(tab, canvas, across_body).any(is_grass)
 }
 
 test "in the grass, each bird's hinge is still lit through its telltale stride, lap after lap" {

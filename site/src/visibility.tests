@@ -7,12 +7,11 @@ import test_tabs { BrowserTab, browser_only, wait }
 import ./figure/grass { Tuft }
 import ./figure/point { Point }
 import ./figure/pose { Pose }
+import ./pixels { patch, pixel_in_patch, scale_of }
 import ./rules/levels { Level }
 import ./rules/round { Round }
 import ./seeds { RandomSeeds, Seeds }
-import ./warden {
-  go_to_next_round, open_first_round, open_page, patch, pixel_in_patch, scale_of, start_in_grass,
-}
+import ./warden { go_to_next_round, open_first_round, open_page, start_in_grass }
 import ./words { names }
 
 port Screenshots {

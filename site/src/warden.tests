@@ -1,7 +1,5 @@
-// Steps and measurements that the page tests share.
-import test_tabs { BoundingBox, BrowserTab, TestColor, becomes_true, css, open_blank_tab, wait }
-import ./figure/point { Point }
-import ./figure/pose { Pose }
+// Steps that the page tests share.
+import test_tabs { BrowserTab, becomes_true, css, open_blank_tab, wait }
 import ./rules/levels { Level }
 import ./rules/practice { Choices, Practice }
 import ./rules/round { Round }
@@ -151,31 +149,4 @@ pub fn practice(tab: BrowserTab, plan: Level, answers: Str) -> List<Int> {
   }
 
   dots
-}
-
-pub fn patch(place: Int) -> Text { css(".flock li:nth-child({place + 1}) canvas") }
-
-// A patch is 530 by 162, with the sand 14 above its bottom edge.
-pub fn scale_of(box: BoundingBox) -> F64 { min(box.width / 530.0, box.height / 162.0) }
-
-// This is measured from the canvas's top left corner.
-pub fn pixel_in_patch(box: BoundingBox, place: Point) -> Point {
-  Point { x: box.width / 2.0, y: box.height } + (place - Point { y: 14.0 }) * scale_of(box)
-}
-
-pub fn colors_in_patch(tab: BrowserTab, canvas: Str, places: [Point]) -> List<TestColor> {
-  box = tab.bounding_box(canvas)
-  places.map(place => pixel_in_patch(box, place)).map(at => tab.color_at(canvas, at.x, at.y))
-}
-
-pub fn is_light(color: TestColor) -> Bool { color == TestColor { r: 255, g: 248, b: 226, a: 255 } }
-
-// Whether every bird has its dots where they are at this time. This leaves out a dot whose middle
-// is under the soft edge of another, where the browser rounds the color.
-pub fn shows_flock(tab: BrowserTab, round: Round, time: Int) -> Bool {
-  every place, bird in round.birds {
-    dots = round.dots_of(bird).map(dot => Pose(bird, time).dot(dot))
-    clear = dots.filter(dot => dots.count(other => (other - dot).length() < 5.0) == 1)
-    clear.size >= 3 and colors_in_patch(tab, patch(place), clear).all(is_light)
-  }
 }

@@ -1,10 +1,12 @@
 import test_tabs { BrowserTab, css, wait }
+import ../figure/point { Point }
 import ../figure/pose { Pose }
+import ../pixels { colors_in_close_up, is_light }
 import ../rules/anatomy { Dot }
 import ../rules/levels { Level }
 import ../rules/round { Round }
 import ../seeds { RandomSeeds, Seeds }
-import ../warden { always_ash, chosen, is_light, open_first_round, play_to_log, practice }
+import ../warden { always_ash, chosen, open_first_round, play_to_log, practice }
 
 with test_tabs
 
@@ -58,15 +60,11 @@ fn dots_in_portrait(tab: BrowserTab, index: Int, time: Int) -> List<Dot> {
   bird = round.birds[round.hurt]
   (pose, chosen) = (Pose(bird, time), round.dots_of(bird))
   canvas = css(".log li:nth-child({index + 1}) canvas")
-  box = tab.bounding_box(canvas)
-
-  // The camera follows the hip, and takes in 170 units, with the sand 148 down.
-  scale = box.height / 170.0
+  places = Dot.all.map(dot => pose.dot(dot) - Point { x: pose.hip.x })
+  colors = colors_in_close_up(tab, canvas, places)
   Dot.all.filter(dot => {
-    place = pose.dot(dot)
-    (x, y) = (box.width / 2.0 + (place.x - pose.hip.x) * scale, (148.0 + place.y) * scale)
-    (chosen.has(dot) or chosen.all(other => (pose.dot(other) - place).length() > 5.0))
-      and is_light(tab.color_at(canvas, x, y))
+    (chosen.has(dot) or chosen.all(other => (pose.dot(other) - pose.dot(dot)).length() > 5.0))
+      and is_light(colors[Int(dot)])
   })
 }
 

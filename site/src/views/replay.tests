@@ -1,9 +1,10 @@
 import test_tabs { BrowserTab, TestColor, css, role, wait }
 import ../figure/point { Point }
 import ../figure/pose { Pose }
+import ../pixels { colors_in_close_up, is_light }
 import ../rules/anatomy { Dot }
 import ../rules/round { Round }
-import ../warden { is_light, open_first_round, open_last_round, wait_for_replay }
+import ../warden { open_first_round, open_last_round, wait_for_replay }
 
 with test_tabs
 
@@ -19,12 +20,8 @@ fn scrub_to(tab: BrowserTab, playhead: Int) {
   wait(400ms)
 }
 
-// The close-up is 170 units high, and the sand is 148 down. `place` is from the sand below the hip.
-fn color_in_close_up(tab: BrowserTab, place: Point) -> TestColor {
-  canvas = css(".close-up canvas")
-  box = tab.bounding_box(canvas)
-  scale = box.height / 170.0
-  tab.color_at(canvas, box.width / 2.0 + place.x * scale, (148.0 + place.y) * scale)
+fn color_in_replay(tab: BrowserTab, place: Point) -> TestColor {
+  colors_in_close_up(tab, css(".close-up canvas"), [place])[0]
 }
 
 test "the replay opens on the bird that was picked, and explains each bird" {
@@ -47,13 +44,13 @@ test "at the telltale stride, only the actor's gauge and protractor go into the 
   tab = open_replay_of_ash()
   scrub_to(tab, 1500)
   expect tab.texts(css(".gauge:not(.honest) > *")) == ["100°", "neck, limit 20°"]
-  wedge = color_in_close_up(tab, past_the_limit)
+  wedge = color_in_replay(tab, past_the_limit)
   expect wedge.a > 70 and wedge.r > wedge.g + 80
 
   tab.click(role(:tab, "Bay"))
   scrub_to(tab, 1500)
   expect tab.texts(css(".gauge.honest > *")) == ["20°", "neck, limit 20°"]
-  expect color_in_close_up(tab, past_the_limit).a < 20
+  expect color_in_replay(tab, past_the_limit).a < 20
 }
 
 test "the replay lingers on the stride, and can be sent back to it" {
@@ -128,7 +125,7 @@ fn dots_at_stride(tab: BrowserTab, place: Int) -> List<Dot> {
   Dot.all.filter(dot => {
     // The protractor has a pin in the middle of each of its dots, so this looks at the rim.
     rim = pose.dot(dot) + Point { x: -pose.hip.x, y: -3.35 }
-    color = color_in_close_up(tab, rim)
+    color = color_in_replay(tab, rim)
     (chosen.has(dot) or chosen.all(other => (pose.dot(other) - pose.dot(dot)).length() > 8.0))
       and color.a > 240
       and color.r > 250
@@ -147,14 +144,14 @@ test "at Dots, a replay has just its flock's dots and the protractor, on each bi
   pose = Pose(cove, cove.telltale())
   below_hip = Point { x: pose.hip.x }
   body = pose.on_body(-10.0, 14.0) - below_hip
-  expect tab.value("Feathers") == "100" and color_in_close_up(tab, body).a == 255
+  expect tab.value("Feathers") == "100" and color_in_replay(tab, body).a == 255
 
   tab.type("Feathers", "0")
   wait(400ms)
   expect tab.is_visible("Play") and tab.texts(css(".gauge strong")) == ["101°"]
   expect dots_at_stride(tab, 2) == [:hip, :left_hock, :left_foot]
-  expect color_in_close_up(tab, body).a < 20
-  wedge = color_in_close_up(tab, pose.tip(:left_leg, 1.0) - below_hip)
+  expect color_in_replay(tab, body).a < 20
+  wedge = color_in_replay(tab, pose.tip(:left_leg, 1.0) - below_hip)
   expect wedge.a > 70 and wedge.r > wedge.g + 80
 
   tab.click(role(:tab, "Dune"))

@@ -1,12 +1,11 @@
 // A browser that can't save can still be played, and shows no warning.
-import test_tabs { BrowserTab, css, role, wait }
-import ./warden { hurt_birds, kept_after, open_page, play_rounds, wait_for_replay }
+import test_tabs { css, wait }
+import ./warden {
+  choices, chosen, go_to_next_round, hurt_birds, kept_after, nothing_to_carry_on, open_page,
+  open_second_round, play_rounds, progress, shows_warning, wait_for_replay,
+}
 
 with test_tabs
-
-fn shows_warning(tab: BrowserTab) -> Bool {
-  tab.texts(role(:alert)).size > 0 or tab.texts(role(:status)).any(text => text != "")
-}
 
 test "a whole evening with storage full shows no warning, and its log opens at a tap" {
   set_time_limit(120s)
@@ -39,4 +38,47 @@ test "no screen shows a warning, whichever of the page's saves fail" {
     if button.starts_with("Rescue") { wait_for_replay(tab) } else { wait(600ms) }
     expect (button, shows_warning(tab)) == (button, false)
   }
+}
+
+test "a browser that can't save can still be played, with nothing over the birds" {
+  tab = open_page("/?beach=7", is_storage_full: true)
+  tab.click("Begin the watch")
+  wait(2s)
+  tab.click("Mark Ash as acting")
+  expect tab.texts(css(".marked h2")) == ["Ash"]
+  expect not shows_warning(tab)
+  tab.click("Rescue Bay")
+  go_to_next_round(tab)
+  expect progress(tab) == ["Round 2 of 8", "11 dots", "3 stars"]
+}
+
+test "a rescue that couldn't be saved doesn't leave its round to be played again" {
+  tab = open_second_round()
+  tab.set_storage_full(true)
+  wait(2s)
+  tab.reload()
+  tab.click("Carry on: round 2")
+  wait(1s)
+  tab.click("Rescue Ash")
+  expect tab.texts(css("h1")) == ["Ash fooled you"]
+  tab.reload()
+  expect choices(tab) == nothing_to_carry_on
+}
+
+test "in a browser that can't save, practice shows no notice and doesn't drop the evening" {
+  tab = open_second_round()
+  tab.set_storage_full(true)
+  tab.reload()
+  tab.set_frame_rate(20)
+  tab.click("Practice")
+  tab.type("Dots", "4")
+  tab.click("Start")
+  wait(1s)
+  tab.click("Rescue Ash")
+  expect not shows_warning(tab)
+  tab.click("End practice")
+  tab.click("Practice again")
+  expect chosen(tab) == "any 3 4 novice on"
+  tab.reload()
+  expect choices(tab)[0] == "Carry on: round 2"
 }

@@ -1,5 +1,5 @@
 // An evening is played in one page at a time.
-import test_tabs { BrowserTab, css, open_tab, wait }
+import test_tabs { BrowserTab, becomes_true, css, open_tab, wait }
 import ./warden {
   choices, go_to_next_round, kept_after, nothing_to_carry_on, open_first_round, open_page,
   open_second_round, play_rounds, progress, wait_for_replay,
@@ -142,4 +142,48 @@ test "looking at the log doesn't disturb the last replay in another tab" {
   wait_for_replay(watching)
   open_tab("/").click("See your log")
   expect watching.is_visible(css(".replay"))
+}
+
+test "with two tabs, the last to begin has the evening, and their evenings aren't mixed" {
+  seven = open_second_round()
+  seven.click("Mark Cove as acting")
+  nine = open_tab("/?beach=9")
+  nine.click("Begin the watch")
+  nine.click("Replace it")
+  nine.click("Mark Ash as acting")
+  wait(3s)
+  expect choices(seven) == nothing_to_carry_on
+  nine.click("Pause")
+
+  // A tab that's only left open, or closed, saves nothing.
+  wait(2s)
+  (closed, last) = each((seven, nine), (nine, seven))
+  closed.close()
+  last.visit("/")
+  last.click(css(".primary"))
+  expect progress(last) == ["Round 1 of 8", "12 dots", "0 stars"]
+  expect last.texts(css(".marked h2")) == ["Ash"]
+}
+
+test "Carry on opens what was saved last, even if this tab hadn't heard of it" {
+  tab = open_page("/", kept: kept_after(1))
+  tab.store(:local, "evening", kept_after(2))
+  expect becomes_true(1s, () => choices(tab)[0] == "Carry on: round 3")
+  tab.store(:local, "evening", kept_after(4), is_heard: false)
+  tab.click("Carry on: round 3")
+  expect progress(tab) == ["Round 5 of 8", "7 dots", "12 stars"]
+}
+
+test "practice in one tab doesn't save over the evening in another" {
+  watching = open_second_round()
+  practicing = open_page("/?beach=9")
+  practicing.click("Practice")
+  practicing.click("Start")
+  wait(1s)
+  watching.click("Pause")
+  kept = watching.stored(:local, "evening")
+  wait(1s)
+  for key in ["a", "p", "shift+b"] { practicing.press(key) }
+  expect progress(practicing)[2].ends_with("of 1 right")
+  expect watching.stored(:local, "evening") == kept
 }

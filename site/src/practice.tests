@@ -3,9 +3,13 @@ import test_tabs { css, role, wait }
 import ./figure/pose { Pose }
 import ./pixels { colors_in_patch, is_light, patch, shows_flock }
 import ./rules/anatomy { Dot }
-import ./rules/levels { Level }
+import ./rules/levels { Level, level }
+import ./rules/round { Round }
 import ./seeds { RandomSeeds, Seeds }
-import ./warden { choose, chosen, draw_flock, open_choices, practice, progress, wait_for_replay }
+import ./warden {
+  choose, chosen, draw_flock, kept_after, open_choices, open_page, open_second_round, practice,
+  progress, shows_warning, wait_for_replay,
+}
 import ./words { names }
 
 with test_tabs
@@ -206,8 +210,81 @@ test "damaged or impossible choices give way to the first ones" {
     tab.store(:local, "practice", text)
     tab.reload()
     tab.click("Practice")
-    expect chosen(tab) == shown and tab.count(role(:alert)) == 0
+    expect chosen(tab) == shown and not shows_warning(tab)
   }
+}
+
+test "practice leaves the kept evening as it was, whether it's ended or reloaded" {
+  set_time_limit(300s)
+  tab = open_second_round()
+  tab.click("Mark Ash as acting")
+  wait(30s)
+  tab.click("Pause")
+  tab.reload()
+  tab.set_frame_rate(20)
+  kept = tab.stored(:local, "evening")
+  tab.click("Practice")
+  choose(tab, level(1))
+  expect chosen(tab) == "wing 3 11 novice on"
+  tab.click("Start")
+  wait(1s)
+  expect not shows_flock(tab, Round.deal(7, 1), 1000) and tab.count(css(".marked")) == 0
+  for button in ["Mark Bay as acting", "Pause", "Resume"] { tab.click(button) }
+  for _ in 0..3 {
+    tab.click("Rescue Cove")
+    wait_for_replay(tab)
+    tab.click("Next flock")
+    wait(1s)
+  }
+
+  tab.click("Mark Cove as acting")
+  if each(false, true) {
+    tab.reload()
+  } else {
+    tab.click("End practice")
+    tab.click("Done")
+  }
+
+  wait(1s)
+  expect tab.stored(:local, "evening") == kept and tab.stored(:local, "logbook") is none
+  tab.click("Carry on: round 2")
+  wait(100ms)
+  expect progress(tab) == ["Round 2 of 8", "11 dots", "3 stars"] and tab.is_visible("Paused")
+  expect tab.texts(css(".marked h2")) == ["Ash"]
+  expect tab.texts(css(".stakes")) == ["for 18 s more"]
+    and shows_flock(tab, Round.deal(7, 1), 30_000)
+
+  // The evening is saved again once practice is over.
+  tab.click("Mark Bay as acting")
+  expect tab.stored(:local, "evening") != kept
+}
+
+test "a second press on Back or Done doesn't begin an evening over the kept one" {
+  set_time_limit(120s)
+  kept = kept_after(each(1, 8))
+  tab = open_page("/", kept: kept)
+  tab.set_frame_rate(5)
+  for (width, height) in [(1280, 800), (320, 568), (640, 320), (440, 500)] {
+    tab.resize(width, height)
+    for way_out in ["Back", "Done"] {
+      tab.click("Practice")
+      if way_out == "Done" {
+        tab.double_click("Start")
+        tab.double_click("End practice")
+        expect tab.texts(css("h1")) == ["0 of 0 right"]
+      }
+
+      tab.double_click(way_out)
+      expect tab.texts(css("h1")) == ["The Plover’s Act"]
+      wait(600ms)
+    }
+  }
+
+  tab.click("Practice")
+  tab.press_in("Back", "enter")
+  expect tab.is_focused("Practice")
+  tab.press("enter")
+  expect tab.stored(:local, "evening") == kept
 }
 
 test "random practice never breaks the page" {

@@ -1,11 +1,10 @@
 // An evening outlasts a reload.
-import test_tabs { BrowserTab, becomes_true, css, open_tab, role, wait }
+import test_tabs { BrowserTab, css, wait }
 import ./pixels { patch, shows_flock }
-import ./rules/levels { level }
 import ./rules/round { Round }
 import ./warden {
-  choices, choose, chosen, go_to_next_round, hurt_birds, kept_after, nothing_to_carry_on,
-  open_first_round, open_page, open_second_round, play_rounds, progress, wait_for_replay,
+  choices, hurt_birds, kept_after, nothing_to_carry_on, open_first_round, open_page,
+  open_second_round, play_rounds, progress,
 }
 
 with test_tabs
@@ -201,61 +200,6 @@ test "a stray click just after Carry on rescues nobody, but a later one does" {
   expect tab.texts(css("h1")) == ["Cove really was hurt"]
 }
 
-test "with two tabs, the last to begin has the evening, and their evenings aren't mixed" {
-  seven = open_second_round()
-  seven.click("Mark Cove as acting")
-  nine = open_tab("/?beach=9")
-  nine.click("Begin the watch")
-  nine.click("Replace it")
-  nine.click("Mark Ash as acting")
-  wait(3s)
-  expect choices(seven) == nothing_to_carry_on
-  nine.click("Pause")
-
-  // A tab that's only left open, or closed, saves nothing.
-  wait(2s)
-  (closed, last) = each((seven, nine), (nine, seven))
-  closed.close()
-  last.visit("/")
-  last.click(css(".primary"))
-  expect progress(last) == ["Round 1 of 8", "12 dots", "0 stars"]
-  expect last.texts(css(".marked h2")) == ["Ash"]
-}
-
-test "Carry on opens what was saved last, even if this tab hadn't heard of it" {
-  tab = open_page("/", kept: kept_after(1))
-  tab.store(:local, "evening", kept_after(2))
-  expect becomes_true(1s, () => choices(tab)[0] == "Carry on: round 3")
-  tab.store(:local, "evening", kept_after(4), is_heard: false)
-  tab.click("Carry on: round 3")
-  expect progress(tab) == ["Round 5 of 8", "7 dots", "12 stars"]
-}
-
-test "a browser that can't save can still be played, with nothing over the birds" {
-  tab = open_page("/?beach=7", is_storage_full: true)
-  tab.click("Begin the watch")
-  wait(2s)
-  tab.click("Mark Ash as acting")
-  expect tab.texts(css(".marked h2")) == ["Ash"]
-  expect tab.count(role(:alert)) == 0 and tab.count(role(:status)) == 0
-  tab.click("Rescue Bay")
-  go_to_next_round(tab)
-  expect progress(tab) == ["Round 2 of 8", "11 dots", "3 stars"]
-}
-
-test "a rescue that couldn't be saved doesn't leave its round to be played again" {
-  tab = open_second_round()
-  tab.set_storage_full(true)
-  wait(2s)
-  tab.reload()
-  tab.click("Carry on: round 2")
-  wait(1s)
-  tab.click("Rescue Ash")
-  expect tab.texts(css("h1")) == ["Ash fooled you"]
-  tab.reload()
-  expect choices(tab) == nothing_to_carry_on
-}
-
 test "a best evening from before evenings were kept still counts" {
   tab = open_page("/")
   tab.store(:local, "logbook", `{"best_stars":23}`)
@@ -266,108 +210,4 @@ test "a best evening from before evenings were kept still counts" {
   tab.click("See your log")
   expect tab.texts(css(".headline p, .best"))
     == ["You rescued 4 of 8 hurt birds, and earned 12 of 24 stars.", "Your best evening: 23 stars"]
-}
-
-test "practice leaves the kept evening as it was, whether it's ended or reloaded" {
-  set_time_limit(300s)
-  tab = open_second_round()
-  tab.click("Mark Ash as acting")
-  wait(30s)
-  tab.click("Pause")
-  tab.reload()
-  tab.set_frame_rate(20)
-  kept = tab.stored(:local, "evening")
-  tab.click("Practice")
-  choose(tab, level(1))
-  expect chosen(tab) == "wing 3 11 novice on"
-  tab.click("Start")
-  wait(1s)
-  expect not shows_flock_at(tab, 1, 1000) and tab.count(css(".marked")) == 0
-  for button in ["Mark Bay as acting", "Pause", "Resume"] { tab.click(button) }
-  for _ in 0..3 {
-    tab.click("Rescue Cove")
-    wait_for_replay(tab)
-    tab.click("Next flock")
-    wait(1s)
-  }
-
-  tab.click("Mark Cove as acting")
-  if each(false, true) {
-    tab.reload()
-  } else {
-    tab.click("End practice")
-    tab.click("Done")
-  }
-
-  wait(1s)
-  expect tab.stored(:local, "evening") == kept and tab.stored(:local, "logbook") is none
-  tab.click("Carry on: round 2")
-  wait(100ms)
-  expect progress(tab) == ["Round 2 of 8", "11 dots", "3 stars"] and tab.is_visible("Paused")
-  expect tab.texts(css(".marked h2")) == ["Ash"]
-  expect tab.texts(css(".stakes")) == ["for 18 s more"] and shows_flock_at(tab, 1, 30_000)
-
-  // The evening is saved again once practice is over.
-  tab.click("Mark Bay as acting")
-  expect tab.stored(:local, "evening") != kept
-}
-
-test "practice in one tab doesn't save over the evening in another" {
-  watching = open_second_round()
-  practicing = open_page("/?beach=9")
-  practicing.click("Practice")
-  practicing.click("Start")
-  wait(1s)
-  watching.click("Pause")
-  kept = watching.stored(:local, "evening")
-  wait(1s)
-  for key in ["a", "p", "shift+b"] { practicing.press(key) }
-  expect progress(practicing)[2].ends_with("of 1 right")
-  expect watching.stored(:local, "evening") == kept
-}
-
-test "in a browser that can't save, practice shows no notice and doesn't drop the evening" {
-  tab = open_second_round()
-  tab.set_storage_full(true)
-  tab.reload()
-  tab.set_frame_rate(20)
-  tab.click("Practice")
-  tab.type("Dots", "4")
-  tab.click("Start")
-  wait(1s)
-  tab.click("Rescue Ash")
-  expect tab.count(role(:alert)) == 0 and tab.count(role(:status)) == 0
-  tab.click("End practice")
-  tab.click("Practice again")
-  expect chosen(tab) == "any 3 4 novice on"
-  tab.reload()
-  expect choices(tab)[0] == "Carry on: round 2"
-}
-
-test "a second press on Back or Done doesn't begin an evening over the kept one" {
-  set_time_limit(120s)
-  kept = kept_after(each(1, 8))
-  tab = open_page("/", kept: kept)
-  tab.set_frame_rate(5)
-  for (width, height) in [(1280, 800), (320, 568), (640, 320), (440, 500)] {
-    tab.resize(width, height)
-    for way_out in ["Back", "Done"] {
-      tab.click("Practice")
-      if way_out == "Done" {
-        tab.double_click("Start")
-        tab.double_click("End practice")
-        expect tab.texts(css("h1")) == ["0 of 0 right"]
-      }
-
-      tab.double_click(way_out)
-      expect tab.texts(css("h1")) == ["The Plover’s Act"]
-      wait(600ms)
-    }
-  }
-
-  tab.click("Practice")
-  tab.press_in("Back", "enter")
-  expect tab.is_focused("Practice")
-  tab.press("enter")
-  expect tab.stored(:local, "evening") == kept
 }

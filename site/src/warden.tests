@@ -1,5 +1,5 @@
 // Steps that the page tests share.
-import test_tabs { BrowserTab, becomes_true, css, open_blank_tab, wait }
+import test_tabs { BrowserTab, becomes_true, css, open_blank_tab, role, wait }
 import ./rules/levels { Level }
 import ./rules/practice { Choices, Practice }
 import ./rules/round { Round }
@@ -103,6 +103,12 @@ pub const nothing_to_carry_on: List<Text> = ["Begin the watch", "Practice", "Sho
 pub fn choices(tab: BrowserTab) -> List<Text> { tab.texts(css(".story button")) }
 
 pub fn progress(tab: BrowserTab) -> List<Text> { tab.texts(css(".progress > *")) }
+
+// The log has a line of its own for its link's notice, which is no warning while it's empty.
+pub fn shows_warning(tab: BrowserTab) -> Bool {
+  tab.count(role(:alert)) > 0
+    or tab.count(role(:status)) > tab.count(css(".log [role=status]:empty"))
+}
 
 pub fn choose(tab: BrowserTab, plan: Level) {
   tab.type("Joint", plan.limb?.name else "any")

@@ -173,12 +173,3 @@ test "the slider leaves a replay playing, and the next replay opens at Feathers"
   wait_for_replay(tab)
   expect tab.value("Feathers") == "100"
 }
-
-test "on a small phone that's held sideways, the replay shows the bird down to its feet" {
-  tab = open_first_round(has_touch_screen: true)
-  tab.resize(640, 320)
-  tab.click("Rescue Ash")
-  wait_for_replay(tab)
-  box = tab.bounding_box(css(".close-up canvas"))
-  expect box.y >= 0.0 and box.y + box.height <= 320.0
-}

@@ -85,7 +85,7 @@ view Headline() {
       <p>"One bird is hurt. The rest are only acting."</p>
     } else if game.screen == :log {
       <h1>{words.rank(game.evening.stars())}</h1>
-      <p>{words.summary(game.evening)}</p>
+      <p>{words.log_line(game.evening)}</p>
     } else if game.screen is :choices(_) {
       <h1>"Practice"</h1>
       <p>"Flock after flock, with no stars and no hurry."</p>

@@ -1,8 +1,8 @@
 // A browser that can't save can still be played, and shows no warning.
 import test_tabs { css, wait }
 import ./warden {
-  choices, chosen, go_to_next_round, hurt_birds, kept_after, nothing_to_carry_on, open_page,
-  open_second_round, play_rounds, progress, shows_warning, wait_for_replay,
+  chosen, go_to_next_round, hurt_birds, kept_after, nothing_to_carry_on, open_page,
+  open_second_round, play_rounds, progress, shows_warning, title_buttons, wait_for_replay,
 }
 
 with test_tabs
@@ -62,7 +62,7 @@ test "a rescue that couldn't be saved doesn't leave its round to be played again
   tab.click("Rescue Ash")
   expect tab.texts(css("h1")) == ["Ash fooled you"]
   tab.reload()
-  expect choices(tab) == nothing_to_carry_on
+  expect title_buttons(tab) == nothing_to_carry_on
 }
 
 test "in a browser that can't save, practice shows no notice and doesn't drop the evening" {
@@ -80,5 +80,5 @@ test "in a browser that can't save, practice shows no notice and doesn't drop th
   tab.click("Practice again")
   expect chosen(tab) == "any 3 4 novice on"
   tab.reload()
-  expect choices(tab)[0] == "Carry on: round 2"
+  expect title_buttons(tab)[0] == "Carry on: round 2"
 }

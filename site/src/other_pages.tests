@@ -1,8 +1,8 @@
 // An evening is played in one page at a time.
 import test_tabs { BrowserTab, becomes_true, css, open_tab, wait }
 import ./warden {
-  choices, go_to_next_round, kept_after, nothing_to_carry_on, open_first_round, open_page,
-  open_second_round, play_rounds, progress, wait_for_replay,
+  go_to_next_round, kept_after, nothing_to_carry_on, open_first_round, open_page, open_second_round,
+  play_rounds, progress, title_buttons, wait_for_replay,
 }
 
 with test_tabs
@@ -27,7 +27,7 @@ test "Back to a round that has been played since takes back no rescue" {
   carry_on_to_round_4(tab)
   tab.back()
   wait(2s)
-  expect choices(tab) == round_4_to_carry_on
+  expect title_buttons(tab) == round_4_to_carry_on
   tab.reload()
   tab.click("Carry on: round 4")
   expect progress(tab) == ["Round 4 of 8", "9 dots", "6 stars"]
@@ -53,10 +53,10 @@ test "an old tab goes to the first screen, and a practice in another goes on" {
   second = open_tab("/")
   carry_on_to_round_4(second)
   first.show()
-  expect choices(first) == round_4_to_carry_on and not first.is_visible("Paused")
+  expect title_buttons(first) == round_4_to_carry_on and not first.is_visible("Paused")
   first.click("Carry on: round 4")
   expect progress(first) == ["Round 4 of 8", "9 dots", "6 stars"] and first.is_visible("Paused")
-  expect choices(second) == round_4_to_carry_on
+  expect title_buttons(second) == round_4_to_carry_on
   expect progress(practicing) == tally and practicing.is_visible("Rescue Ash")
 }
 
@@ -88,7 +88,7 @@ test "a page that hasn't heard of another's turn saves and scores nothing, whate
   best = tab.stored(:local, "logbook")
   take_over_unheard(tab)
   if button == "" { wait(1100ms) } else { tab.click(button) }
-  expect choices(tab)[0] == "Carry on: round 5" and not tab.is_visible("Paused")
+  expect title_buttons(tab)[0] == "Carry on: round 5" and not tab.is_visible("Paused")
   expect tab.stored(:local, "evening") == kept_after(4) and tab.stored(:local, "logbook") == best
 }
 
@@ -98,7 +98,7 @@ test "a frozen tab finds out when it's shown again, and then begins a new evenin
   tab.hide()
   take_over_unheard(tab)
   tab.show()
-  expect choices(tab)[0] == "Carry on: round 5" and tab.count(css("dialog")) == 0
+  expect title_buttons(tab)[0] == "Carry on: round 5" and tab.count(css("dialog")) == 0
   tab.store(:local, "evening", none)
   tab.click("Begin the watch")
   expect progress(tab) == ["Round 1 of 8", "12 dots", "0 stars"]
@@ -109,7 +109,7 @@ test "the old page's last save doesn't end the turn of the page that it crossed 
   tab.store(:local, "evening", kept_after(0))
   wait(1s)
   tab.reload()
-  expect choices(tab)[0] == "Carry on: round 2"
+  expect title_buttons(tab)[0] == "Carry on: round 2"
 }
 
 test "with storage full, Carry on still moves the evening, and the old tab offers what's kept" {
@@ -123,7 +123,7 @@ test "with storage full, Carry on still moves the evening, and the old tab offer
   second = open_tab("/")
   second.set_storage_full(true)
   second.click("Carry on: round 2")
-  expect choices(first)[0] == "Carry on: round 2"
+  expect title_buttons(first)[0] == "Carry on: round 2"
   second.set_frame_rate(20)
   for name in ["Cove", "Dune"] {
     second.click("Next round")
@@ -133,7 +133,7 @@ test "with storage full, Carry on still moves the evening, and the old tab offer
   }
 
   expect progress(second) == ["Round 4 of 8", "9 dots", "12 stars"]
-  expect choices(first) == nothing_to_carry_on
+  expect title_buttons(first) == nothing_to_carry_on
 }
 
 test "looking at the log doesn't disturb the last replay in another tab" {
@@ -152,7 +152,7 @@ test "with two tabs, the last to begin has the evening, and their evenings aren'
   nine.click("Replace it")
   nine.click("Mark Ash as acting")
   wait(3s)
-  expect choices(seven) == nothing_to_carry_on
+  expect title_buttons(seven) == nothing_to_carry_on
   nine.click("Pause")
 
   // A tab that's only left open, or closed, saves nothing.
@@ -168,7 +168,7 @@ test "with two tabs, the last to begin has the evening, and their evenings aren'
 test "Carry on opens what was saved last, even if this tab hadn't heard of it" {
   tab = open_page("/", kept: kept_after(1))
   tab.store(:local, "evening", kept_after(2))
-  expect becomes_true(1s, () => choices(tab)[0] == "Carry on: round 3")
+  expect becomes_true(1s, () => title_buttons(tab)[0] == "Carry on: round 3")
   tab.store(:local, "evening", kept_after(4), is_heard: false)
   tab.click("Carry on: round 3")
   expect progress(tab) == ["Round 5 of 8", "7 dots", "12 stars"]

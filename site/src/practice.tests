@@ -7,7 +7,7 @@ import ./rules/levels { Level, level }
 import ./rules/round { Round }
 import ./seeds { RandomSeeds, Seeds }
 import ./warden {
-  choose, chosen, draw_flock, kept_after, open_choices, open_page, open_second_round, practice,
+  choose, chosen, draw_flock, kept_after, open_choices, open_page, open_second_round, play_flocks,
   progress, shows_warning, wait_for_replay,
 }
 import ./words { names }
@@ -101,7 +101,7 @@ test "two right in a row take a dot away, and a miss adds one" {
   tab = open_choices()
   plan = Level { ..usual, dots: 5 }
   choose(tab, plan)
-  expect practice(tab, plan, "yyynyyyyyyn") == [5, 5, 4, 4, 5, 5, 4, 4, 3, 3, 3]
+  expect play_flocks(tab, plan, "yyynyyyyyyn") == [5, 5, 4, 4, 5, 5, 4, 4, 3, 3, 3]
   tab.click("Next flock")
   expect progress(tab) == ["Practice", "4 dots", "9 of 11 right"]
   tab.click("End practice")
@@ -119,7 +119,7 @@ test "the dots never go above 12, and stay put if they don't follow" {
   tab = open_choices()
   plan = Level { ..usual, dots: 12 }
   choose(tab, plan)
-  expect practice(tab, plan, "nyny") == [12, 12, 12, 12]
+  expect play_flocks(tab, plan, "nyny") == [12, 12, 12, 12]
   tab.click("Next flock")
   expect progress(tab)[1] == "12 dots"
   tab.click("End practice")
@@ -128,7 +128,7 @@ test "the dots never go above 12, and stay put if they don't follow" {
   tab.click("Practice again")
   tab.type("Dots", "6")
   tab.click("Dots follow my progress")
-  expect practice(tab, plan, "yyn") == [6, 6, 6]
+  expect play_flocks(tab, plan, "yyn") == [6, 6, 6]
   tab.click("Next flock")
   expect progress(tab)[1] == "6 dots"
   tab.click("End practice")

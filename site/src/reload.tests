@@ -3,8 +3,8 @@ import test_tabs { BrowserTab, css, wait }
 import ./pixels { patch, shows_flock }
 import ./rules/round { Round }
 import ./warden {
-  choices, hurt_birds, kept_after, nothing_to_carry_on, open_first_round, open_page,
-  open_second_round, play_rounds, progress,
+  hurt_birds, kept_after, nothing_to_carry_on, open_first_round, open_page, open_second_round,
+  play_rounds, progress, title_buttons,
 }
 
 with test_tabs
@@ -20,7 +20,7 @@ test "an undecided round comes back paused, with its birds, marks, stars and clo
   wait(each(30s, 30_900ms))
   tab.reload()
   tab.set_frame_rate(20)
-  expect choices(tab) == ["Carry on: round 2", "Start over", "Practice", "Show me how"]
+  expect title_buttons(tab) == ["Carry on: round 2", "Start over", "Practice", "Show me how"]
   expect tab.texts(css(".primary")) == ["Carry on: round 2"] and tab.is_focused(css(".primary"))
 
   // Neither the time away nor the time on the first screen counts.
@@ -101,7 +101,7 @@ test "a link to another beach offers only that, and replaces nothing until it's 
   tab = open_second_round()
   tab.visit("/?beach=9")
   wait(2s)
-  expect choices(tab) == nothing_to_carry_on
+  expect title_buttons(tab) == nothing_to_carry_on
   tab.visit("/")
   tab.click("Carry on: round 2")
   expect progress(tab) == ["Round 2 of 8", "11 dots", "3 stars"]
@@ -119,7 +119,7 @@ test "a link to another beach offers only that, and replaces nothing until it's 
   tab.visit("/?beach=9")
   tab.click("Begin the watch")
   tab.visit("/?beach=7")
-  expect choices(tab) == nothing_to_carry_on
+  expect title_buttons(tab) == nothing_to_carry_on
 }
 
 test "with no link, Start over is on a new beach" {
@@ -129,9 +129,9 @@ test "with no link, Start over is on a new beach" {
   tab.click("Replace it")
   expect progress(tab) == ["Round 1 of 8", "12 dots", "0 stars"]
   tab.reload()
-  expect choices(tab)[0] == "Carry on: round 1"
+  expect title_buttons(tab)[0] == "Carry on: round 1"
   tab.visit("/?beach=7")
-  expect choices(tab) == nothing_to_carry_on
+  expect title_buttons(tab) == nothing_to_carry_on
 }
 
 test "an evening that's over keeps its log, until another is begun" {
@@ -139,19 +139,19 @@ test "an evening that's over keeps its log, until another is begun" {
   tab = open_first_round()
   play_rounds(tab, hurt_birds)
   tab.reload()
-  expect choices(tab) == ["Begin the watch", "See your log", "Practice", "Show me how"]
+  expect title_buttons(tab) == ["Begin the watch", "See your log", "Practice", "Show me how"]
   tab.click("See your log")
   expect tab.texts(css(".log h2")) == List.filled_by(8, index => "Round {index + 1}: rescued")
   expect tab.texts(css(".headline p, .best"))
     == ["You rescued 8 of 8 hurt birds, and earned 24 of 24 stars.", "Your best evening: 24 stars"]
 
   tab.visit("/?beach=9")
-  expect choices(tab) == nothing_to_carry_on
+  expect title_buttons(tab) == nothing_to_carry_on
   tab.visit("/?beach=7")
   tab.click("Begin the watch")
   expect progress(tab) == ["Round 1 of 8", "12 dots", "0 stars"]
   tab.reload()
-  expect choices(tab)[0] == "Carry on: round 1"
+  expect title_buttons(tab)[0] == "Carry on: round 1"
   expect tab.stored(:local, "logbook") == `{"best_stars":24}`
 }
 
@@ -164,16 +164,16 @@ test "a damaged or impossible evening is left behind, and round 1 plays as usual
     sound.replace(`"index":1`, `"index":8`),
   )
   tab = open_page("/?beach=7", kept: sound)
-  expect choices(tab)[0] == "Carry on: round 2"
+  expect title_buttons(tab)[0] == "Carry on: round 2"
   tab.store(:local, "evening", damaged)
   tab.reload()
-  expect choices(tab) == nothing_to_carry_on
+  expect title_buttons(tab) == nothing_to_carry_on
   tab.click("Begin the watch")
   wait(1s)
   tab.click("Rescue Bay")
   expect progress(tab) == ["Round 1 of 8", "12 dots", "3 stars"]
   tab.reload()
-  expect choices(tab)[0] == "Carry on: round 1"
+  expect title_buttons(tab)[0] == "Carry on: round 1"
 }
 
 test "a double click on Carry on does nothing more, whatever comes under the pointer" {
@@ -204,7 +204,7 @@ test "a best evening from before evenings were kept still counts" {
   tab = open_page("/")
   tab.store(:local, "logbook", `{"best_stars":23}`)
   tab.reload()
-  expect choices(tab) == nothing_to_carry_on
+  expect title_buttons(tab) == nothing_to_carry_on
   tab.store(:local, "evening", kept_after(8).replace(`"picked":2`, `"picked":0`))
   tab.reload()
   tab.click("See your log")

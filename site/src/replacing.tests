@@ -1,6 +1,8 @@
 // An unfinished evening that has had a rescue is replaced only when the warden says so.
 import test_tabs { BrowserTab, css, open_tab, wait }
-import ./warden { choices, kept_after, nothing_to_carry_on, open_page, open_second_round, progress }
+import ./warden {
+  kept_after, nothing_to_carry_on, open_page, open_second_round, progress, title_buttons,
+}
 
 with test_tabs
 
@@ -34,14 +36,14 @@ test "Start over asks, and only Replace it replaces the evening" {
     if way == "Keep it" { tab.click("Keep it") } else { tab.press("escape") }
     expect question(tab) == [] and tab.is_focused("Start over")
     tab.reload()
-    expect choices(tab)[0] == "Carry on: round 2"
+    expect title_buttons(tab)[0] == "Carry on: round 2"
   }
 
   tab.click("Start over")
   tab.click("Replace it")
   expect progress(tab) == first_round and question(tab) == []
   tab.reload()
-  expect choices(tab)[0] == "Carry on: round 1"
+  expect title_buttons(tab)[0] == "Carry on: round 1"
 }
 
 test "a friend's link asks, and leaves the other tab playing until the evening is replaced" {
@@ -55,10 +57,10 @@ test "a friend's link asks, and leaves the other tab playing until the evening i
   expect progress(first) == ["Round 2 of 8", "11 dots", "3 stars"]
   second.click("Begin the watch")
   second.click("Replace it")
-  expect progress(second) == first_round and choices(first) == nothing_to_carry_on
+  expect progress(second) == first_round and title_buttons(first) == nothing_to_carry_on
   for address in ["/", "/?beach=8"] {
     first.visit(address)
-    expect choices(first)[0] == "Carry on: round 1"
+    expect title_buttons(first)[0] == "Carry on: round 1"
   }
 }
 
@@ -88,7 +90,7 @@ test "Watch another beach asks once another tab has made a rescue" {
   log.click("Watch another beach")
   log.click("Replace it")
   expect progress(log) == first_round and not log.address().contains("beach")
-  expect choices(second) == nothing_to_carry_on
+  expect title_buttons(second) == nothing_to_carry_on
 }
 
 test "the question is about what's kept now, even if this tab hadn't heard of it" {

@@ -100,7 +100,7 @@ pub fn kept_after(rescues: Int) -> Text {
 pub const nothing_to_carry_on: List<Text> = ["Begin the watch", "Practice", "Show me how"]
 
 // The first screen's buttons. There are none on any other screen.
-pub fn choices(tab: BrowserTab) -> List<Text> { tab.texts(css(".story button")) }
+pub fn title_buttons(tab: BrowserTab) -> List<Text> { tab.texts(css(".story button")) }
 
 pub fn progress(tab: BrowserTab) -> List<Text> { tab.texts(css(".progress > *")) }
 
@@ -142,7 +142,7 @@ pub fn start_in_grass(tab: BrowserTab, plan: Level, seed: Int) -> Practice {
 
 // Plays a flock for each y or n, being right or wrong, and ends in the last one's replay. This
 // returns the dots that each had, which have to be the same in its replay.
-pub fn practice(tab: BrowserTab, plan: Level, answers: Str) -> List<Int> {
+pub fn play_flocks(tab: BrowserTab, plan: Level, answers: Str) -> List<Int> {
   var dots = List<Int>()
   for seed, answer in answers.bytes {
     hurt = draw_flock(tab, if seed == 0 { "Start" } else { "Next flock" }, plan, seed).hurt

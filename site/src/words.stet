@@ -87,7 +87,7 @@ pub table rank(stars: Int) -> Str {
   else    => "Fooled like a fox"
 }
 
-pub fn summary(evening: Evening) -> Text {
+pub fn log_line(evening: Evening) -> Text {
   rescued = evening.rescues.count(rescue => rescue.is_right())
   "You rescued {rescued} of {round_count} hurt birds, and earned {evening.stars()} of {most_stars} stars."
 }

@@ -4,7 +4,7 @@ import ../rules/bird { Skill }
 import ../rules/levels { Level }
 import ../seeds { RandomSeeds, Seeds }
 import ../warden {
-  choose, draw_flock, kept_after, open_page, practice, start_in_grass, wait_for_replay,
+  choose, draw_flock, kept_after, open_page, play_flocks, start_in_grass, wait_for_replay,
 }
 import ./fit { check_fit, check_flock, check_replay, sky_words }
 import ./windows { common_windows, smallest_windows, swept_windows }
@@ -52,7 +52,7 @@ fn open_long_practice() -> BrowserTab {
   tab = open_choices_by_touch()
   choose(tab, six_birds)
   tab.click("Dots follow my progress")
-  _ = practice(tab, six_birds, "yyyyyyyyyyy")
+  _ = play_flocks(tab, six_birds, "yyyyyyyyyyy")
   expect draw_flock(tab, "Next flock", six_birds, 16).hurt == 2
   tab
 }

@@ -45,7 +45,7 @@ pub fn paint_sand(surface: Surface) {
     oval(surface.pen, pebble, size * 1.8, size, "rgb(150 135 175 / {0.03 + 0.08 * rng.float()})")
   }
 
-  for x in [0.0, 0.035, 0.965, 1.0] { paint_grass(surface, x * surface.width, edit rng) }
+  for x in [0.0, 0.035, 0.965, 1.0] { paint_reeds(surface, x * surface.width, edit rng) }
 }
 
 fn paint_stars(surface: Surface, sea_top: F64, darkness: F64) {
@@ -108,7 +108,7 @@ fn paint_shore(surface: Surface, sea_top: F64) {
   polygon(surface.pen, edge + corners, wet_sand)
 }
 
-fn paint_grass(surface: Surface, x: F64, edit rng: random.Rng) {
+fn paint_reeds(surface: Surface, x: F64, edit rng: random.Rng) {
   for _ in 0..22 {
     root = Point { x: x + 14.0 * rng.normal(), y: surface.height }
     (lean, height) = (34.0 * rng.normal(), 40.0 + 80.0 * rng.float())

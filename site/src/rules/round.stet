@@ -66,8 +66,8 @@ pub proof fn lit_dots_give_nothing_away(round: Round, bird: Bird) {
 }
 
 fn deal_joint(edit rng: Rng, plan: Level) -> Joint {
-  choices = Joint.all.filter(joint => plan.limb is none or plan.limb == joint.limb)
-  rng.choice(choices) else panic("every limb has a joint")
+  joints = Joint.all.filter(joint => plan.limb is none or plan.limb == joint.limb)
+  rng.choice(joints) else panic("every limb has a joint")
 }
 
 fn deal_routine(edit rng: Rng) -> Routine {

@@ -6,7 +6,7 @@ import ../rules/anatomy { Dot }
 import ../rules/levels { Level }
 import ../rules/round { Round }
 import ../seeds { RandomSeeds, Seeds }
-import ../warden { always_ash, chosen, open_first_round, play_to_log, practice }
+import ../warden { always_ash, chosen, open_first_round, play_flocks, play_to_log }
 
 with test_tabs
 
@@ -100,7 +100,7 @@ test "a missed round can be practiced, and the log is the same afterward"
   tab.click("Practice this, round 8")
   expect chosen(tab) == "leg 6 3 master on"
   plan = Level { birds: 6, dots: 3, skill: :master, limb: some(:leg) }
-  expect practice(tab, plan, "yyyyyyyyy") == List.filled(9, 3)
+  expect play_flocks(tab, plan, "yyyyyyyyy") == List.filled(9, 3)
   tab.click("End practice")
   expect tab.texts(css("h1, .summary dl > *")) == ["9 of 9 right", "leg 9 of 9"]
   tab.click("Done")

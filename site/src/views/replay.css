@@ -1,7 +1,7 @@
 .replay {
   display: grid;
   flex: 1;
-  grid-template: "choices onward" auto "panel panel" 1fr / minmax(0, 1fr) auto;
+  grid-template: "strip onward" auto "panel panel" 1fr / minmax(0, 1fr) auto;
   gap: 0.5rem min(2rem, 2.5vw);
   width: min(100%, 76rem);
   margin-inline: auto;
@@ -9,7 +9,7 @@
   animation: appear 0.5s;
 }
 
-.choices { grid-area: choices; container-type: inline-size }
+.strip { grid-area: strip; container-type: inline-size }
 .onward { grid-area: onward; align-self: center }
 
 /* A large flock's tabs share out a narrow strip, and then give up their icons. */
@@ -59,7 +59,7 @@
   .panel { flex: 1; grid-template: 1fr auto / minmax(0, 1fr) }
   .close-up { min-height: 10rem }
   .trace { height: clamp(4rem, 10dvh, 10rem) }
-  .choices :global(svg) { display: none }
+  .strip :global(svg) { display: none }
 
   /* This gets the focus, which would scroll the verdict away if it were below the window. */
   .onward { position: sticky; bottom: 0.5rem; align-self: stretch }

@@ -22,7 +22,7 @@ pub view Replay(first: Int) {
   live birds = game.round.birds
 
   <section class="replay" aria-label="Replay">
-    <div class="choices" class.crowded={@birds.size > 3}>
+    <div class="strip" class.crowded={@birds.size > 3}>
       <tabs.Tabs
         id="birds"
         aria-label="Bird to replay"

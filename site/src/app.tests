@@ -1,6 +1,6 @@
 import test_tabs { css, open_tab, wait }
 import ./pixels { patch }
-import ./warden { go_to_next_round, open_first_round }
+import ./warden { go_to_next_round, open_first_round, open_page }
 
 with test_tabs
 
@@ -52,6 +52,22 @@ test "the stars on offer fall with time, but not while paused or hidden" {
   expect tab.texts(css(".stakes")) == ["Take your time"]
   tab.click("Rescue Bay")
   expect tab.texts(css(".progress strong")) == ["1 star"]
+}
+
+test "the verdict gives the whole seconds that were watched, and the stars for them" {
+  set_time_limit(120s)
+  (watched, verdict) = each(
+    (0s, "You saw it in 0 seconds, and earn 3 stars."),
+    (1500ms, "You saw it in 1 second, and earn 3 stars."),
+    (30_500ms, "You saw it in 30 seconds, and earn 2 stars."),
+    (50_500ms, "You saw it in 50 seconds, and earn 1 star."),
+  )
+  tab = open_page("/?beach=7")
+  tab.click("Begin the watch")
+  wait(watched)
+  tab.click("Pause")
+  tab.click("Rescue Bay")
+  expect tab.texts(css(".headline p")) == [verdict]
 }
 
 test "a mark can be taken off, and neither it nor a pause outlasts the round" {

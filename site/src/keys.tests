@@ -1,5 +1,5 @@
 import test_tabs { css }
-import ./warden { open_first_round, wait_for_replay }
+import ./warden { open_first_round, open_second_round, title_buttons, wait_for_replay }
 
 with test_tabs
 
@@ -49,4 +49,25 @@ test "each kind of shortcut acts when its key goes down, and not again while it'
     tab.key_repeat(key)
     expect tab.screen() == pressed
   }
+}
+
+test "on the first screen the field guide opens, and a round's keys do nothing" {
+  tab = open_second_round()
+  tab.reload()
+  kept = tab.stored(:local, "evening")
+  for is_by_key in [false, true] {
+    if is_by_key { tab.press("?") } else { tab.click("Show me how") }
+    expect tab.texts(css("[aria-selected=true]")) == ["Trailing wing"]
+    expect tab.value("Feathers") == "50"
+    tab.press("escape")
+    expect tab.count(css("dialog")) == 0
+  }
+
+  untouched = tab.screen()
+  for key in ["p", "a", "shift+c"] {
+    tab.press(key)
+    expect tab.screen() == untouched
+  }
+
+  expect title_buttons(tab)[0] == "Carry on: round 2" and tab.stored(:local, "evening") == kept
 }

@@ -1,8 +1,11 @@
 // An evening is played in one page at a time.
 import test_tabs { BrowserTab, becomes_true, css, open_tab, wait }
+import ./pixels { shows_flock }
+import ./rules/round { Round }
 import ./warden {
-  go_to_next_round, kept_after, nothing_to_carry_on, open_first_round, open_page, open_second_round,
-  play_rounds, progress, title_buttons, wait_for_replay,
+  always_ash, first_round, go_to_next_round, kept_after, nothing_to_carry_on, open_first_round,
+  open_page, open_second_round, play_rounds, play_to_log, progress, question, title_buttons,
+  wait_for_replay,
 }
 
 with test_tabs
@@ -186,4 +189,65 @@ test "practice in one tab doesn't save over the evening in another" {
   for key in ["a", "p", "shift+b"] { practicing.press(key) }
   expect progress(practicing)[2].ends_with("of 1 right")
   expect watching.stored(:local, "evening") == kept
+}
+
+test "clearing the site's data ends a round, and Begin the watch starts the link's beach afresh" {
+  is_heard = each(true, false)
+  tab = open_second_round()
+  for key in tab.stored_keys(:local) { tab.store(:local, key, none, is_heard: is_heard) }
+  wait(2s)
+  expect title_buttons(tab) == nothing_to_carry_on and tab.stored(:local, "evening") is none
+  tab.click("Begin the watch")
+  wait(1s)
+  expect progress(tab) == first_round and shows_flock(tab, Round.deal(7, 0), 1000)
+}
+
+test "of two pages that began with storage full, the first to save has the evening" {
+  set_time_limit(120s)
+  first = open_page("/?beach=7", is_storage_full: true)
+  for button in ["Begin the watch", "Pause"] { first.click(button) }
+  second = open_page("/?beach=8", is_storage_full: true)
+  for button in ["Begin the watch", "Pause"] { second.click(button) }
+  wait(1s)
+  expect progress(first) == first_round and progress(second) == first_round
+
+  for tab in [first, second] { tab.set_storage_full(false) }
+  first.click("Mark Ash as acting")
+  expect progress(first) == first_round and title_buttons(second) == nothing_to_carry_on
+  first.reload()
+  first.click("Carry on: round 1")
+  expect first.texts(css(".marked h2")) == ["Ash"]
+}
+
+test "a practice and the log behind it outlast an evening that's begun in another tab" {
+  set_time_limit(300s)
+  first = open_first_round()
+  play_to_log(first, always_ash)
+  log = first.screen()
+  for button in ["Practice this, round 3", "Start"] { first.click(button) }
+  headline: List<Text> = [
+    "Watch the leg",
+    "Look for a stiff leg that steps high. An actor slips in every turn and every dash.",
+  ]
+  expect first.texts(css(".headline > *")) == headline
+
+  second = open_second_round()
+  expect first.texts(css(".headline > *")) == headline and first.is_visible("Pause")
+  for button in ["End practice", "Done"] { first.click(button) }
+  expect first.screen() == log
+  first.click("Watch another beach")
+  expect question(first) == ["round 2", "3 stars"]
+  expect progress(second) == ["Round 2 of 8", "11 dots", "3 stars"]
+}
+
+test "a page that has lost the evening starts over with nothing left of its round" {
+  set_time_limit(120s)
+  first = open_second_round()
+  second = open_page("/")
+  for button in ["Carry on: round 2", "Mark Bay as acting"] { second.click(button) }
+  for button in ["Start over", "Replace it"] { first.click(button) }
+  wait(1s)
+  expect progress(first) == first_round and shows_flock(first, Round.deal(7, 0), 1000)
+  expect first.is_visible("Pause") and first.count(css(".marked")) == 0
+  expect title_buttons(second)[0] == "Carry on: round 1"
 }

@@ -1,10 +1,10 @@
 // These read the canvases back, a pixel at a time.
-import test_tabs { css, wait }
+import test_tabs { BrowserTab, TestColor, css, wait }
 import ./figure/pose { Pose }
 import ./pixels { colors_in_patch, is_light, patch }
 import ./rules/anatomy { Dot }
 import ./rules/round { Round }
-import ./warden { go_to_next_round, open_first_round, open_last_round }
+import ./warden { go_to_next_round, kept_after, open_first_round, open_last_round, open_page }
 
 with test_tabs
 
@@ -16,6 +16,34 @@ test "the sunset fades from one round to the next" {
   go_to_next_round(tab)
   wait(2s)
   expect tab.color_at(css(".sky .backdrop"), 640.0, 175.0).r < sunset.r - 15
+}
+
+// The sky takes over three seconds to go from sunset to nightfall, or back.
+fn settled_sky(tab: BrowserTab) -> TestColor {
+  wait(4s)
+  tab.color_at(css(".sky .backdrop"), 640.0, 5.0)
+}
+
+test "the log and a practice from it are at nightfall, and the first screen is at sunset" {
+  set_time_limit(120s)
+  tab = open_page("/", kept: kept_after(7))
+  sunset = settled_sky(tab)
+  tab.click("Carry on: round 8")
+  night = settled_sky(tab)
+  expect night.b < sunset.b - 30
+
+  // Another page takes the evening, and finishes it.
+  tab.store(:local, "player", "another page")
+  tab.store(:local, "evening", kept_after(8))
+  expect settled_sky(tab) == sunset
+  for (button, sky) in [
+    ("Practice", sunset), ("Back", sunset), ("See your log", night), ("Practice", night),
+    ("Start", night), ("End practice", night), ("Practice again", night), ("Back", night),
+    ("Watch another beach", sunset),
+  ] {
+    tab.click(button)
+    expect (button, settled_sky(tab)) == (button, sky)
+  }
 }
 
 test "a bird is only its dots until the rescue, and then has feathers" {

@@ -1,15 +1,11 @@
 // An unfinished evening that has had a rescue is replaced only when the warden says so.
-import test_tabs { BrowserTab, css, open_tab, wait }
+import test_tabs { css, open_tab, wait }
 import ./warden {
-  kept_after, nothing_to_carry_on, open_page, open_second_round, progress, title_buttons,
+  first_round, kept_after, nothing_to_carry_on, open_page, open_second_round, progress, question,
+  title_buttons,
 }
 
 with test_tabs
-
-const first_round: List<Text> = ["Round 1 of 8", "12 dots", "0 stars"]
-
-// What the question says of the kept evening, if it's being asked.
-fn question(tab: BrowserTab) -> List<Text> { tab.texts(css("dialog strong")) }
 
 test "Start over asks, and only Replace it replaces the evening" {
   set_time_limit(120s)

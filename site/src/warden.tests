@@ -102,7 +102,12 @@ pub const nothing_to_carry_on: List<Text> = ["Begin the watch", "Practice", "Sho
 // The first screen's buttons. There are none on any other screen.
 pub fn title_buttons(tab: BrowserTab) -> List<Text> { tab.texts(css(".story button")) }
 
+pub const first_round: List<Text> = ["Round 1 of 8", "12 dots", "0 stars"]
+
 pub fn progress(tab: BrowserTab) -> List<Text> { tab.texts(css(".progress > *")) }
+
+// What the question says of the kept evening, if it's being asked.
+pub fn question(tab: BrowserTab) -> List<Text> { tab.texts(css("dialog strong")) }
 
 // The log has a line of its own for its link's notice, which is no warning while it's empty.
 pub fn shows_warning(tab: BrowserTab) -> Bool {

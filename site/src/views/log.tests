@@ -1,12 +1,18 @@
-import test_tabs { BrowserTab, css, wait }
+import json
+import test_tabs { BrowserTab, css, role, wait }
 import ../figure/point { Point }
 import ../figure/pose { Pose }
 import ../pixels { colors_in_close_up, is_light }
 import ../rules/anatomy { Dot }
+import ../rules/evening { Rescue }
+import ../rules/kept { Kept }
 import ../rules/levels { Level }
 import ../rules/round { Round }
 import ../seeds { RandomSeeds, Seeds }
-import ../warden { always_ash, chosen, open_first_round, play_flocks, play_to_log }
+import ../warden {
+  always_ash, chosen, open_first_round, open_page, play_flocks, play_rounds, play_to_log,
+  wait_for_replay,
+}
 
 with test_tabs
 
@@ -118,4 +124,47 @@ test "a missed round can be practiced, and the log is the same afterward"
   tab.click("Back")
   tab.click("Practice this, round 4")
   expect chosen(tab) == "wing 4 9 practiced off"
+}
+
+// A finished evening on beach 7, whose rounds earn three stars each until there are this many.
+fn kept_with(stars: Int) -> Text {
+  rescues = List.filled_by(8, index => {
+    (hurt, earned) = (Round.deal(7, index).hurt, (stars - 3 * index).clamp(0, 3))
+    Rescue { picked: if earned > 0 { hurt } else { 0 }, hurt, watched: 24_000 * (3 - earned) }
+  })
+
+  json.encode(Kept { beach: 7, index: 7, rescues, time: 72_000, marked: Set<Int>() })
+}
+
+test "the log's heading is the rank for the evening's stars" {
+  (stars, rank) = each(
+    (23, "Head warden"),
+    (19, "Head warden"),
+    (13, "A sharp pair of eyes"),
+    (12, "A promising volunteer"),
+    (7, "A promising volunteer"),
+    (6, "Fooled like a fox"),
+  )
+  tab = open_page("/", kept: kept_with(stars))
+  tab.click("See your log")
+  expect tab.texts(css("h1")) == [rank] and tab.count(css(".log .earned")) == stars
+}
+
+test "each round has its heading, and a friend's link has only the beach" {
+  set_time_limit(120s)
+  tab = open_page("/?beach=7&from=me#top")
+  tab.click("Begin the watch")
+  for heading in [
+    "Two bowed heads", "The broken wing", "Stiff legs", "Mixed company", "The limping chorus",
+    "Old hands", "The last of the light", "Three points of light",
+  ] {
+    expect tab.texts(css("h1")) == [heading]
+    play_rounds(tab, ["Ash"])
+    wait_for_replay(tab)
+    tab.click(css(".onward"))
+  }
+
+  tab.click("Challenge a friend")
+  expect (tab.copied() else "").ends_with("/?beach=7")
+  expect tab.texts(role(:status)) == ["Link copied. It has the same birds."]
 }

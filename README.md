@@ -167,7 +167,7 @@ The slow motion, the feathers, the protractor, the chart, the clock, the words, 
 | paint/ | Draws dots, feathers, tufts, scenery and the chart. |
 | views/ | The screens, each with its styles. |
 | game.stet | The state, what the warden can do to it, and when it's saved. |
-| turn.stet | Which page has the evening, by a name that's stored beside it. |
+| saves.stet | All that's stored in the browser, and which page holds the evening. |
 | seeds.stet | Where practice flocks get their random numbers, which a test can settle. |
 
 A Stet test can't read a screenshot, so site/host/screenshots.mjs does that for site/src/visibility.tests, which test/visibility.sh runs. It's no part of the page.

@@ -6,8 +6,8 @@ import ./paint/patch
 import ./paint/tuft { paint_tuft }
 import ./rules/evening { Evening }
 import ./rules/levels { round_count }
+import ./saves
 import ./seeds { RandomSeeds, Seeds }
-import ./turn
 import ./views/backdrop { Sand, Sky }
 import ./views/choices { PracticeChoices }
 import ./views/flock { Flock }
@@ -39,17 +39,17 @@ claim never uses paint_tuft except [patch.paint_patch]
 claim never uses Storage.set except [
   game.keep_evening,
   game.rescue_in_evening,
-  game.take_turn,
+  game.take_hold,
   game.keep_best,
   game.start_practice,
 ]
 
-// These two claim that they save and score only on this page's turn.
-claim never uses turn.save except [game.keep_evening, game.rescue_in_evening]
+// These two claim that they save and score only while this page holds the evening.
+claim never uses saves.write_evening except [game.keep_evening, game.rescue_in_evening]
 claim never uses Evening.rescue except [game.rescue_in_evening]
 
-// A page takes the turn only when the warden begins an evening there, or carries on.
-claim never uses turn.take_over except [game.start_evening, game.carry_on]
+// A page takes hold only when the warden begins an evening there, or carries on.
+claim never uses saves.take_hold except [game.start_evening, game.carry_on]
 
 // An evening begins only if nothing is at stake, or from the question.
 claim never uses game.start_evening except [game.begin_unasked, game.accept_replacing]

@@ -1,15 +1,13 @@
 // The state of the game, and everything that the warden can do to it.
-import json { Json }
 import router
-import storage
 import ./figure/grass { Tuft }
 import ./frames { Frames }
-import ./rules/evening { Evening, Rescue }
+import ./rules/evening { Evening }
 import ./rules/kept { Kept, is_same_second }
 import ./rules/levels { Level }
-import ./rules/practice { Choices, Practice, first_choices }
+import ./rules/practice { Choices, Practice }
+import ./saves
 import ./seeds { Seeds }
-import ./turn { evening_key }
 
 // A rescue this soon is ignored, since it's the second half of a double click on the button
 // that opened the flock.
@@ -45,23 +43,13 @@ pub var is_asking = false
 // The places of the birds that the warden has noted down as acting.
 pub var marked = Set<Int>()
 
-data Logbook { best_stars: Int = 0 }
-Logbook is Json
-
-// No slot shows a notice of a failed save, which could cover a slip or a button.
-live logbook = storage.slot("logbook", Logbook {}, shows_notice: false)
-pub live best_stars = max(@logbook.value.best_stars, @evening.stars())
-
-// This is only read from, since a slot would go on offering an evening that it had failed to save.
-live kept = storage.slot<Kept?>(evening_key, none, shows_notice: false)
+pub live best_stars = max(saves.best_stars, @evening.stars())
 
 // The kept evening, if the first screen is to offer it.
-pub live offered = @kept.value?.offer(linked_beach())
+pub live offered = saves.evening?.offer(linked_beach())
 
 // The kept evening, on any beach, if the warden has to be asked before it's replaced.
-pub live at_stake = @kept.value?.at_stake()
-
-live last_choices = storage.slot("practice", first_choices, shows_notice: false)
+pub live at_stake = saves.evening?.at_stake()
 
 fn linked_beach() -> Int? { (try router.query("beach")).to_int() }
 
@@ -81,14 +69,14 @@ task keep_time {
   }
 }
 
-// A practice or a log is undisturbed when another page takes the turn.
+// A practice or a log is undisturbed when another page takes hold.
 task watch_other_pages {
   run while @practice is none and @screen is :flock | :replay
 
   // A page that was frozen, or left in the tab's history, may have missed "storage".
   loop {
     await Window.wait_for(["storage", "visibilitychange", "pageshow"])
-    _ = confirm_turn()
+    _ = confirm_hold()
   }
 }
 
@@ -96,7 +84,7 @@ task watch_other_pages {
 task read_kept {
   run while @screen == :title
 
-  @kept.read_again()
+  _ = saves.read_evening()
 }
 
 // Another tab may finish or replace the evening that the question is about.
@@ -110,20 +98,20 @@ fn is_undecided() -> Bool { @screen == :flock and @verdict is none }
 
 fn keep_evening() {
   claim if old @practice is not none { Storage.set never called }
-  claim before Storage.set { last turn.is_ours returned true }
+  claim before Storage.set { last saves.holds_evening returned true }
 
-  if @practice is none and confirm_turn() { _ = turn.save(Kept.of(@evening, @time, @marked)) }
+  if @practice is none and confirm_hold() { saves.keep_evening(Kept.of(@evening, @time, @marked)) }
 }
 
-fn take_turn() {
+fn take_hold() {
   claim if old @practice is not none { Storage.set never called }
 
-  if @practice is none { turn.take_over() }
+  if @practice is none { saves.take_hold() }
 }
 
-// If another page has taken the turn, this returns false and goes to the first screen.
-fn confirm_turn() -> Bool {
-  if turn.is_ours() { return true }
+// If another page has taken hold, this returns false and goes to the first screen.
+fn confirm_hold() -> Bool {
+  if saves.holds_evening() { return true }
   @screen = :title
   @evening = new_evening()
   @is_paused = false
@@ -138,8 +126,7 @@ fn is_reveal_over() -> Bool {
 // Every button that begins an evening comes here.
 pub fn begin() {
   if @screen is not :title | :log { return }
-  @kept.read_again()
-  if @at_stake is none { begin_unasked() } else { @is_asking = true }
+  if saves.read_evening()?.at_stake() is none { begin_unasked() } else { @is_asking = true }
 }
 
 fn begin_unasked() {
@@ -162,18 +149,15 @@ fn start_evening() {
     @evening = Evening(random_beach())
   }
 
-  take_turn()
+  take_hold()
   start_watching()
 }
 
 // Opens the kept evening at its log, its replay or its undecided round.
 pub fn carry_on() {
   if @screen != :title { return }
-
-  // A tab that was frozen hasn't heard what the others have saved.
-  @kept.read_again()
-  saved = @kept.value else return
-  @evening = @offered else return
+  saved = saves.read_evening() else return
+  @evening = saved.offer(linked_beach()) else return
   @time = saved.time
   @marked = saved.marked
   @screen = if @evening.is_over() {
@@ -184,7 +168,7 @@ pub fn carry_on() {
     :replay
   }
 
-  if @screen != :log { take_turn() }
+  if @screen != :log { take_hold() }
   @is_paused = is_undecided()
   if @is_paused { settle() }
 }
@@ -223,21 +207,19 @@ pub fn rescue(place: Int) {
 // Returns false if no rescue was made.
 fn rescue_in_evening(place: Int) -> Bool {
   proved require @practice is none
-  claim before Evening.rescue { last turn.is_ours returned true }
-  claim before Storage.set { last turn.is_ours returned true }
+  claim before Evening.rescue { last saves.holds_evening returned true }
+  claim before Storage.set { last saves.holds_evening returned true }
 
-  if not confirm_turn() or not @evening.rescue(place, @time) { return false }
+  if not confirm_hold() or not @evening.rescue(place, @time) { return false }
   @is_paused = false
-
-  // If this fails, what's kept is from before the rescue, and would let the round be scored again.
-  if not turn.save(Kept.of(@evening, @time, @marked)) { _ = turn.save(none) }
+  saves.keep_rescue(Kept.of(@evening, @time, @marked))
   true
 }
 
 fn keep_best(stars: Int) {
   proved require @practice is none
 
-  @logbook.change(saved => saved.best_stars = max(saved.best_stars, stars))
+  saves.keep_best(stars)
 }
 
 pub fn go_on() {
@@ -246,19 +228,19 @@ pub fn go_on() {
     return
   }
 
-  if not confirm_turn() { return }
+  if not confirm_hold() { return }
   if @evening.is_over() { @screen = :log } else if @evening.next_round() { start_watching() }
 }
 
 // Opens the choices that were last started with, or fills in this plan.
 pub fn open_practice(plan: Level? = none) {
-  last = @last_choices.value
+  last = saves.last_choices
   @screen_before_practice = @screen
   @screen = :choices(Choices { ..last, plan: plan else last.plan })
 }
 
 pub fn start_practice(choices: Choices) {
-  @last_choices.set(choices)
+  saves.keep_choices(choices)
   @practice = Practice(choices, Seeds.draw())
   start_watching()
 }

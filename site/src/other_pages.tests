@@ -64,12 +64,12 @@ test "an old tab goes to the first screen, and a practice in another goes on" {
 }
 
 // This is what a frozen tab misses, when another carries on and gets to round 5.
-fn take_over_unheard(tab: BrowserTab) {
+fn lose_hold_unheard(tab: BrowserTab) {
   tab.store(:local, "player", "another page", is_heard: false)
   tab.store(:local, "evening", kept_after(4), is_heard: false)
 }
 
-test "a page that hasn't heard of another's turn saves and scores nothing, whatever is pressed" {
+test "a page that hasn't heard of another's hold saves and scores nothing, whatever is pressed" {
   set_time_limit(120s)
   (rescues, button) = each(
     (1, "Rescue Cove"),
@@ -89,7 +89,7 @@ test "a page that hasn't heard of another's turn saves and scores nothing, whate
   }
 
   best = tab.stored(:local, "logbook")
-  take_over_unheard(tab)
+  lose_hold_unheard(tab)
   if button == "" { wait(1100ms) } else { tab.click(button) }
   expect title_buttons(tab)[0] == "Carry on: round 5" and not tab.is_visible("Paused")
   expect tab.stored(:local, "evening") == kept_after(4) and tab.stored(:local, "logbook") == best
@@ -99,7 +99,7 @@ test "a frozen tab finds out when it's shown again, and then begins a new evenin
   tab = open_second_round()
   tab.click("Field guide")
   tab.hide()
-  take_over_unheard(tab)
+  lose_hold_unheard(tab)
   tab.show()
   expect title_buttons(tab)[0] == "Carry on: round 5" and tab.count(css("dialog")) == 0
   tab.store(:local, "evening", none)
@@ -107,7 +107,7 @@ test "a frozen tab finds out when it's shown again, and then begins a new evenin
   expect progress(tab) == ["Round 1 of 8", "12 dots", "0 stars"]
 }
 
-test "the old page's last save doesn't end the turn of the page that it crossed with" {
+test "the old page's last save doesn't end the hold of the page that it crossed with" {
   tab = open_second_round()
   tab.store(:local, "evening", kept_after(0))
   wait(1s)

@@ -4,6 +4,8 @@ import ./keys
 import ./paint/lights { paint_lights }
 import ./paint/patch
 import ./paint/tuft { paint_tuft }
+import ./play/screens
+import ./play/showing { Showing }
 import ./rules/evening { Evening }
 import ./rules/levels { round_count }
 import ./saves
@@ -35,18 +37,17 @@ claim never uses paint_lights except [
 // Only a patch can have a tuft, so a replay never does.
 claim never uses paint_tuft except [patch.paint_patch]
 
-// Practice saves only its choices, since the others here save nothing while there's one.
+// Practice saves only its choices, since the others here require that there's no practice.
 claim never uses Storage.set except [
-  game.keep_evening,
-  game.rescue_in_evening,
-  game.take_hold,
-  game.keep_best,
+  saves.write_evening,
+  saves.take_hold,
+  saves.keep_best,
   game.start_practice,
 ]
 
 // These two claim that they save and score only while this page holds the evening.
-claim never uses saves.write_evening except [game.keep_evening, game.rescue_in_evening]
-claim never uses Evening.rescue except [game.rescue_in_evening]
+claim never uses saves.write_evening except [game.keep_progress, game.make_rescue]
+claim never uses Evening.rescue except [game.make_rescue]
 
 // A page takes hold only when the warden begins an evening there, or carries on.
 claim never uses saves.take_hold except [game.start_evening, game.carry_on]
@@ -58,50 +59,61 @@ claim never uses game.accept_replacing except [Question]
 view Page() {
   <main class="dark" on.keydown={keys.press(event)}>
     <div class="sky">
-      <Sky darkness={F64(game.evening.index) / F64(round_count - 1)}/>
+      <Sky darkness={F64(game.dusk) / F64(round_count - 1)}/>
       <TopBar/>
       <Headline/>
     </div>
     <div class="sand">
       <Sand/>
-      match game.screen {
+      match screens.current {
         :title => <Title/>
-        :log => <WardensLog/>
+        :log(evening) => <WardensLog evening={evening}/>
         :choices(first) => <PracticeChoices first={first}/>
-        :summary => if game.practice is some(practice) { <Summary practice={practice}/> }
-        :flock => <Flock/>
-        :replay => if game.verdict is some(rescue) { <Replay first={rescue.picked}/> }
+        :summary(practice) => <Summary practice={practice}/>
+        :flock(_) => if screens.showing is some(showing) { <Flock showing={showing}/> }
+        :replay(_) => if screens.showing is some(showing) and showing.verdict is some(rescue) {
+          <Replay showing={showing} first={rescue.picked}/>
+        }
       }
     </div>
-    if game.is_guide_open { <Guide on.close={game.close_guide()}/> }
+    if screens.is_guide_open { <Guide on.close={screens.close_guide()}/> }
     if game.is_asking and game.at_stake is some(kept) { <Question kept={kept}/> }
   </main>
 }
 
 view Headline() {
   <hgroup class="headline" aria-live="polite">
-    if game.screen == :title {
-      <h1>"The Plover’s Act"</h1>
-      <p>"One bird is hurt. The rest are only acting."</p>
-    } else if game.screen == :log {
-      <h1>{words.rank(game.evening.stars())}</h1>
-      <p>{words.log_line(game.evening)}</p>
-    } else if game.screen is :choices(_) {
-      <h1>"Practice"</h1>
-      <p>"Flock after flock, with no stars and no hurry."</p>
-    } else if game.screen == :summary and game.practice is some(practice) {
-      <h1>{words.score(practice.tally())}</h1>
-      <p>"That’s the end of this practice."</p>
-    } else if game.verdict is some(rescue) {
-      <h1>{words.verdict_title(rescue)}</h1>
-      <p>{words.verdict_detail(rescue, earns_stars: game.practice is none)}</p>
-    } else if game.practice is some(practice) {
-      <h1>{words.practice_title(practice.choices.plan.limb)}</h1>
-      <p>{words.practice_briefing(practice.choices.plan)}</p>
-    } else {
-      <h1>{words.round_title(game.evening.index)}</h1>
-      <p>{words.briefing(game.evening.index)}</p>
+    match screens.current {
+      :title => {
+        <h1>"The Plover’s Act"</h1>
+        <p>"One bird is hurt. The rest are only acting."</p>
+      }
+      :log(evening) => {
+        <h1>{words.rank(evening.stars())}</h1>
+        <p>{words.log_line(evening)}</p>
+      }
+      :choices(_) => {
+        <h1>"Practice"</h1>
+        <p>"Flock after flock, with no stars and no hurry."</p>
+      }
+      :summary(practice) => {
+        <h1>{words.score(practice.tally())}</h1>
+        <p>"That’s the end of this practice."</p>
+      }
+      :flock(_) | :replay(_) => if screens.showing is some(showing) {
+        <FlockHeadline showing={showing}/>
+      }
     }
     if game.is_paused { <p class="paused">"Paused"</p> }
   </hgroup>
+}
+
+view FlockHeadline(showing: Showing) {
+  if showing.verdict is some(rescue) {
+    <h1>{words.verdict_title(rescue)}</h1>
+    <p>{words.verdict_detail(rescue, earns_stars: showing.earns_stars)}</p>
+  } else {
+    <h1>{showing.title}</h1>
+    <p>{showing.briefing}</p>
+  }
 }

@@ -1,10 +1,10 @@
 // The state of the game, and everything that the warden can do to it.
 import router
-import ./figure/grass { Tuft }
 import ./frames { Frames }
+import ./play/screens { Screen, Session }
 import ./rules/evening { Evening }
 import ./rules/kept { Kept, is_same_second }
-import ./rules/levels { Level }
+import ./rules/levels { Level, RoundIndex }
 import ./rules/practice { Choices, Practice }
 import ./saves
 import ./seeds { Seeds }
@@ -16,34 +16,29 @@ const settling_time = 500
 // After a rescue, the whole flock is shown in its feathers for this long before the replay.
 const reveal_time = 2600
 
-pub type Screen = title | flock | replay | log | choices(Choices) | summary
-
-pub var screen = Screen.title
-pub var evening = new_evening()
-
-// While there's a practice, the clock, the marks and the pause are its own, and not the evening's.
-pub var practice: Practice? = none
 var screen_before_practice = Screen.title
 
-// The flock that's being watched, and its rescue once that has been made.
-pub live round = @practice?.round else @evening.round
-pub live verdict = if @practice is some(session) { session.verdict() } else { @evening.verdict() }
+// The round whose sky is up. A practice keeps the sky of the screen that it was opened from.
+pub live dusk =
+  dusk_of(if screens.current.is_practice() { @screen_before_practice } else { screens.current })
 
-// The tuft on each bird's patch, if this flock has grass.
-pub live tufts: List<Tuft> = @practice?.tufts else []
+fn dusk_of(screen: Screen) -> RoundIndex {
+  match screen {
+    :flock(:evening(evening)) | :replay(:evening(evening)) | :log(evening) => evening.index
+    else => 0
+  }
+}
 
-// The birds move by this clock, which is in milliseconds and starts again with each round.
+// The birds of a flock, the first screen and the log all move by this clock, in milliseconds. It
+// starts again with each flock, and otherwise runs on from one screen to the next.
 pub var time = 0
 pub var is_paused = false
-pub var is_guide_open = false
 
 // Whether the warden is being asked to keep or replace the kept evening.
 pub var is_asking = false
 
 // The places of the birds that the warden has noted down as acting.
 pub var marked = Set<Int>()
-
-pub live best_stars = max(saves.best_stars, @evening.stars())
 
 // The kept evening, if the first screen is to offer it.
 pub live offered = saves.evening?.offer(linked_beach())
@@ -55,34 +50,35 @@ fn linked_beach() -> Int? { (try router.query("beach")).to_int() }
 
 fn random_beach() -> Int { 1 + Random.below(99_999) }
 
-fn new_evening() -> Evening { Evening(linked_beach() else random_beach()) }
-
 task keep_time {
-  run while @screen != :replay and not @is_paused and not @is_guide_open
+  run while screens.current is not :replay(_) and not @is_paused and not screens.is_guide_open
 
   var frames = Frames()
   loop {
     gap = await frames.next()
     @time += gap
-    if is_undecided() and not is_same_second(@time - gap, @time) { keep_evening() }
-    if @screen == :flock and is_reveal_over() { @screen = :replay }
+    :flock(session) = screens.current else continue
+    match screens.showing?.verdict {
+      none => if not is_same_second(@time - gap, @time) { keep_progress() }
+      some(made) => if @time > made.watched + reveal_time { screens.show(:replay(session)) }
+    }
   }
 }
 
 // A practice or a log is undisturbed when another page takes hold.
 task watch_other_pages {
-  run while @practice is none and @screen is :flock | :replay
+  run while screens.current is :flock(:evening(_)) | :replay(:evening(_))
 
   // A page that was frozen, or left in the tab's history, may have missed "storage".
   loop {
     await Window.wait_for(["storage", "visibilitychange", "pageshow"])
-    _ = confirm_hold()
+    if not saves.holds_evening() { give_way() }
   }
 }
 
 // The first screen offers what's kept now, even if this page hasn't heard of it.
 task read_kept {
-  run while @screen == :title
+  run while screens.current == :title
 
   _ = saves.read_evening()
 }
@@ -94,38 +90,25 @@ task withdraw_question {
   @is_asking = false
 }
 
-fn is_undecided() -> Bool { @screen == :flock and @verdict is none }
-
-fn keep_evening() {
-  claim if old @practice is not none { Storage.set never called }
+// Saves the evening, if one of its rounds is being watched.
+fn keep_progress() {
   claim before Storage.set { last saves.holds_evening returned true }
 
-  if @practice is none and confirm_hold() { saves.keep_evening(Kept.of(@evening, @time, @marked)) }
+  :flock(:evening(evening)) = screens.current else return
+  if not saves.holds_evening() { return give_way() }
+  saves.keep_evening(Kept.of(evening, @time, @marked))
 }
 
-fn take_hold() {
-  claim if old @practice is not none { Storage.set never called }
-
-  if @practice is none { saves.take_hold() }
-}
-
-// If another page has taken hold, this returns false and goes to the first screen.
-fn confirm_hold() -> Bool {
-  if saves.holds_evening() { return true }
-  @screen = :title
-  @evening = new_evening()
+// Leaves the evening to the page that holds it now.
+fn give_way() {
+  screens.show(:title)
+  screens.close_guide()
   @is_paused = false
-  @is_guide_open = false
-  false
-}
-
-fn is_reveal_over() -> Bool {
-  @verdict is some(made) and @time > made.watched + reveal_time
 }
 
 // Every button that begins an evening comes here.
 pub fn begin() {
-  if @screen is not :title | :log { return }
+  if screens.current is not :title | :log(_) { return }
   if saves.read_evening()?.at_stake() is none { begin_unasked() } else { @is_asking = true }
 }
 
@@ -143,34 +126,35 @@ pub fn accept_replacing() {
 }
 
 fn start_evening() {
-  if @screen == :log {
-    // Otherwise the address would go on naming the beach that a friend's link led to.
-    if linked_beach() is not none { router.replace("?") }
-    @evening = Evening(random_beach())
-  }
+  if screens.current is not :title | :log(_) { return }
+  saves.take_hold()
+  open_round(Evening(choose_beach()))
+}
 
-  take_hold()
-  start_watching()
+// The first screen begins the link's beach, if there's a link, and the log always begins a new one.
+fn choose_beach() -> Int {
+  linked = linked_beach() else return random_beach()
+  if screens.current == :title { return linked }
+
+  // Otherwise the address would go on naming the beach that a friend's link led to.
+  router.replace("?")
+  random_beach()
 }
 
 // Opens the kept evening at its log, its replay or its undecided round.
 pub fn carry_on() {
-  if @screen != :title { return }
-  saved = saves.read_evening() else return
-  @evening = saved.offer(linked_beach()) else return
-  @time = saved.time
-  @marked = saved.marked
-  @screen = if @evening.is_over() {
-    :log
-  } else if @evening.verdict() is none {
-    :flock
-  } else {
-    :replay
-  }
+  kept = saves.read_evening() else return
+  evening = kept.offer(linked_beach()) else return
+  if screens.current is not :title { return }
+  @time = kept.time
+  @marked = kept.marked
+  if evening.is_over() { return screens.show(:log(evening)) }
 
-  if @screen != :log { take_hold() }
-  @is_paused = is_undecided()
-  if @is_paused { settle() }
+  saves.take_hold()
+  if evening.verdict() is not none { return screens.show(:replay(:evening(evening))) }
+  screens.show(:flock(:evening(evening)))
+  @is_paused = true
+  settle()
 }
 
 // A round that's carried on is paused, so its own clock can't time the stray click.
@@ -180,92 +164,117 @@ action settle() {
   await sleep(Duration.from_ms(settling_time))
 }
 
-pub fn open_guide() { @is_guide_open = true }
-
-pub fn close_guide() { @is_guide_open = false }
-
 pub fn toggle_pause() {
   settle.stop()
   @is_paused = not @is_paused
-  if @is_paused { keep_evening() }
+  if @is_paused { keep_progress() }
 }
 
 pub fn toggle_mark(place: Int) {
   if @marked.has(place) { @marked.swap_remove(place) } else { @marked.add(place) }
-  keep_evening()
+  keep_progress()
 }
 
 pub fn rescue(place: Int) {
   if settle.running or (@time < settling_time and not @is_paused) { return }
-  if edit @practice is some(session) {
-    if session.rescue(place, @time) { @is_paused = false }
-  } else if rescue_in_evening(place) and @evening.is_over() {
-    keep_best(@evening.stars())
+  :flock(session) = screens.current else return
+  match session {
+    :evening(evening) => rescue_in_evening(evening, place)
+    :practice(practice) => rescue_in_practice(practice, place)
   }
+}
+
+fn rescue_in_evening(take evening: Evening, place: Int) {
+  proved require not screens.current.is_practice()
+
+  if make_rescue(edit evening, place) and evening.is_over() { saves.keep_best(evening.stars()) }
 }
 
 // Returns false if no rescue was made.
-fn rescue_in_evening(place: Int) -> Bool {
-  proved require @practice is none
+fn make_rescue(edit evening: Evening, place: Int) -> Bool {
+  proved require not screens.current.is_practice()
   claim before Evening.rescue { last saves.holds_evening returned true }
   claim before Storage.set { last saves.holds_evening returned true }
 
-  if not confirm_hold() or not @evening.rescue(place, @time) { return false }
-  @is_paused = false
-  saves.keep_rescue(Kept.of(@evening, @time, @marked))
+  if not saves.holds_evening() {
+    give_way()
+    return false
+  }
+
+  if not evening.rescue(place, @time) { return false }
+  reveal_flock(:evening(evening))
+  saves.keep_rescue(Kept.of(evening, @time, @marked))
   true
 }
 
-fn keep_best(stars: Int) {
-  proved require @practice is none
-
-  saves.keep_best(stars)
+fn rescue_in_practice(take practice: Practice, place: Int) {
+  if practice.rescue(place, @time) { reveal_flock(:practice(practice)) }
 }
 
 pub fn go_on() {
-  if edit @practice is some(session) {
-    if session.next_flock(Seeds.draw()) { start_watching() }
-    return
+  :replay(session) = screens.current else return
+  match session {
+    :evening(evening) => go_on_in_evening(evening)
+    :practice(practice) => go_on_in_practice(practice)
   }
+}
 
-  if not confirm_hold() { return }
-  if @evening.is_over() { @screen = :log } else if @evening.next_round() { start_watching() }
+fn go_on_in_evening(take evening: Evening) {
+  proved require not screens.current.is_practice()
+
+  if not saves.holds_evening() { return give_way() }
+  if evening.is_over() { return screens.show(:log(evening)) }
+  if evening.next_round() { open_round(evening) }
+}
+
+fn open_round(take evening: Evening) {
+  start_watching(:evening(evening))
+  keep_progress()
+}
+
+fn go_on_in_practice(take practice: Practice) {
+  if practice.next_flock(Seeds.draw()) { start_watching(:practice(practice)) }
 }
 
 // Opens the choices that were last started with, or fills in this plan.
 pub fn open_practice(plan: Level? = none) {
   last = saves.last_choices
-  @screen_before_practice = @screen
-  @screen = :choices(Choices { ..last, plan: plan else last.plan })
+  @screen_before_practice = screens.current
+  screens.show(:choices(Choices { ..last, plan: plan else last.plan }))
 }
 
 pub fn start_practice(choices: Choices) {
   saves.keep_choices(choices)
-  @practice = Practice(choices, Seeds.draw())
-  start_watching()
+  start_watching(:practice(Practice(choices, Seeds.draw())))
 }
 
 pub fn end_practice() {
-  @screen = :summary
-  @is_paused = false
+  if screens.current is :flock(:practice(practice)) | :replay(:practice(practice)) {
+    screens.show(:summary(practice))
+    @is_paused = false
+  }
 }
 
 pub fn practice_again() {
-  if @practice is some(session) { @screen = :choices(session.choices) }
+  if screens.current is :summary(practice) { screens.show(:choices(practice.choices)) }
 }
 
 pub fn leave_practice() {
-  @practice = none
-  @screen = @screen_before_practice
+  screens.show(@screen_before_practice)
 
   // The first screen's main button would take the focus, and a second Enter could begin an evening.
-  if @screen == :title { Window.focus("practice") }
+  if screens.current == :title { Window.focus("practice") }
 }
 
-fn start_watching() {
-  @screen = :flock
+fn start_watching(take session: Session) {
+  screens.show(:flock(session))
   @time = 0
   @is_paused = false
   @marked = Set<Int>()
-  keep_evening()
+}
+
+// The flock has just had its rescue, and its feathers come back by the clock.
+fn reveal_flock(take session: Session) {
+  screens.show(:flock(session))
+  @is_paused = false
 }

@@ -4,6 +4,7 @@
 import json { Json }
 import page
 import storage
+import ./play/screens
 import ./rules/kept { Kept }
 import ./rules/practice { Choices, first_choices }
 
@@ -26,15 +27,23 @@ pub fn read_evening() -> Kept? {
 }
 
 // Only the page that holds the evening may call this. If it fails, the last save stays.
-pub fn keep_evening(kept: Kept) { _ = write_evening(json.encode(kept)) }
+pub fn keep_evening(kept: Kept) {
+  proved require not screens.current.is_practice()
+
+  _ = write_evening(json.encode(kept))
+}
 
 // Only the page that holds the evening may call this. If it fails, the last save is dropped, since
 // it's from before the rescue and would let the round be scored again.
 pub fn keep_rescue(kept: Kept) {
+  proved require not screens.current.is_practice()
+
   if not write_evening(json.encode(kept)) { _ = write_evening(none) }
 }
 
 fn write_evening(text: Str?) -> Bool {
+  proved require not screens.current.is_practice()
+
   is_saved = Storage.set(:local, evening_key, text)
   @last_own.evening = snapshot().evening
   is_saved
@@ -61,6 +70,8 @@ fn snapshot() -> Snapshot {
 // This is for a page where the warden begins an evening or carries on. If it fails, the old
 // holder's name is removed, which full storage still allows, and that ends its hold.
 pub fn take_hold() {
+  proved require not screens.current.is_practice()
+
   if not Storage.set(:local, holder_key, @page_name) { _ = Storage.set(:local, holder_key, none) }
   @last_own = snapshot()
 }
@@ -81,6 +92,8 @@ pub live best_stars = @logbook.value.best_stars
 
 // This is for an evening's eighth rescue. If it fails, the stars count until the page is reloaded.
 pub fn keep_best(stars: Int) {
+  proved require not screens.current.is_practice()
+
   @logbook.change(saved => saved.best_stars = max(saved.best_stars, stars))
 }
 

@@ -5,7 +5,7 @@ import ../figure/arrangement { Area, arrange, least_height }
 import ../figure/point { smooth }
 import ../game
 import ../paint/patch { paint_patch }
-import ../rules/bird { Bird }
+import ../play/showing { Showing }
 import ../rules/evening { star_time, stars_on_offer }
 import ../words { names }
 import ./animation { Animation }
@@ -16,14 +16,8 @@ const feathering_time = 1000.0
 // In a narrower cell than this, the "Acting" button is only its icon.
 const full_tag_width = 250
 
-// The feathers come back once the rescue has been made.
-live plumage = match game.verdict {
-  some(rescue) => smooth(F64(game.time - rescue.watched) / feathering_time)
-  none => 0.0
-}
-
-pub view Flock() {
-  live size = game.round.birds.size
+pub view Flock(showing: Showing) {
+  live size = showing.round.birds.size
   var sand = Area { width: 0, height: 0 }
   live arrangement = arrange(@size, @sand)
   live cell = @arrangement.cell(@size, @sand)
@@ -44,12 +38,12 @@ pub view Flock() {
     on.mount={follow_size(element)}
   >
     <ul aria-label="The birds">
-      for place, bird in game.round.birds key place { <Suspect place={place} bird={bird}/> }
+      for place in 0..@size { <Suspect showing={showing} place={place}/> }
     </ul>
   </div>
   <footer>
-    if game.verdict is none {
-      if game.practice is none { <Stakes/> }
+    if showing.verdict is none {
+      if showing.earns_stars { <Stakes/> }
       <PauseButton/>
     }
   </footer>
@@ -67,15 +61,21 @@ fn measure(element: HTMLElement) -> Area {
   }
 }
 
-view Suspect(place: Int, bird: Bird) {
+view Suspect(showing: Showing, place: Int) {
   live name = names[place]
-  live tuft = game.tufts.get(place)
+  live tuft = showing.tufts.get(place)
   live is_marked = game.marked.has(place)
-  live is_open = game.verdict is none
+  live is_open = showing.verdict is none
+
+  // The feathers come back once the rescue has been made.
+  live plumage = match showing.verdict {
+    some(rescue) => smooth(F64(game.time - rescue.watched) / feathering_time)
+    none => 0.0
+  }
 
   <li class.open={@is_open} class.marked={@is_open and @is_marked}>
     <div class="picture" role="presentation" on.click={game.rescue(place)}>
-      <Animation on.frame={paint_patch(value, game.round, place, @tuft, game.time, @plumage)}/>
+      <Animation on.frame={paint_patch(value, showing.round, place, @tuft, game.time, @plumage)}/>
     </div>
     <div class="tag">
       <h2>{@name}</h2>
@@ -91,7 +91,7 @@ view Suspect(place: Int, bird: Bird) {
         >
           <Icon name={icons.drama}/><span>"Acting"</span>
         </button>
-      } else if bird.is_hurt() {
+      } else if showing.round.birds[place].is_hurt() {
         <p class="truth honest">"Hurt"</p>
       } else {
         <p class="truth">"Acting"</p>

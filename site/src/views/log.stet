@@ -6,26 +6,29 @@ import ../game
 import ../paint/close_up { paint_close_up }
 import ../paint/lights { paint_lights }
 import ../paint/surface { Surface }
-import ../rules/evening { Rescue }
+import ../rules/evening { Evening, Rescue }
 import ../rules/practice { plan_to_retry }
 import ../rules/round { Round }
+import ../saves
 import ./animation { Animation }
 import ./stars { Stars }
 
-pub view WardensLog() {
+pub view WardensLog(evening: Evening) {
+  live best_stars = max(saves.best_stars, evening.stars())
+
   <section class="log" aria-label="The warden’s log">
     <ol>
-      for index, rescue in game.evening.rescues key index {
+      for index, rescue in evening.rescues key index {
         <Entry
           number={index + 1}
-          round={Round.deal(game.evening.beach, index)}
+          round={Round.deal(evening.beach, index)}
           rescue={rescue}
-          on.practice={game.open_practice(plan: plan_to_retry(game.evening, index))}
+          on.practice={game.open_practice(plan: plan_to_retry(evening, index))}
         />
       }
     </ol>
-    <p class="best">"Your best evening: {game.best_stars.with_noun("star", "stars")}"</p>
-    <Farewell/>
+    <p class="best">"Your best evening: {@best_stars.with_noun("star", "stars")}"</p>
+    <Farewell beach={evening.beach}/>
   </section>
 }
 
@@ -62,14 +65,14 @@ view Entry(number: Int, round: Round, rescue: Rescue, on.practice) {
   </li>
 }
 
-view Farewell() {
+view Farewell(beach: Int) {
   var notice = ""
 
   action copy_link() {
     skip if running
 
     page_address = window.location.href.cut('#').0.cut('?').0
-    link = "{page_address}?beach={game.evening.beach}"
+    link = "{page_address}?beach={beach}"
     @notice = if await Clipboard.write(link) { "Link copied. It has the same birds." } else { link }
   }
 

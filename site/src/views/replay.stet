@@ -9,6 +9,7 @@ import ../paint/close_up { paint_close_up, paint_protractor }
 import ../paint/lights { paint_lights }
 import ../paint/surface { Surface }
 import ../paint/trace { paint_trace }
+import ../play/showing { Showing }
 import ../rules/bird { Bird, degree }
 import ../rules/round { Round }
 import ../rules/routine { lap_length }
@@ -16,10 +17,10 @@ import ../words { names }
 import ./animation { Animation }
 import ./fader { Fader }
 
-pub view Replay(first: Int) {
+pub view Replay(showing: Showing, first: Int) {
   var place = first
   var feather_percent = 100
-  live birds = game.round.birds
+  live birds = showing.round.birds
 
   <section class="replay" aria-label="Replay">
     <div class="strip" class.crowded={@birds.size > 3}>
@@ -39,19 +40,13 @@ pub view Replay(first: Int) {
     <tabs.Panel id="birds" class="panel">
       <Player
         key={@place}
-        round={game.round}
+        round={showing.round}
         place={@place}
         feather_percent={edit @feather_percent}
       />
     </tabs.Panel>
     <button class="primary onward" autofocus on.click={game.go_on()}>
-      if game.practice is not none {
-        "Next flock"
-      } else if game.evening.is_over() {
-        "See your log"
-      } else {
-        "Next round"
-      }
+      {showing.onward}
       <Icon name={icons.arrow_right}/>
     </button>
   </section>

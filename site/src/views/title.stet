@@ -5,6 +5,7 @@ import ../figure/pose { Pose }
 import ../game
 import ../paint/close_up { paint_close_up }
 import ../paint/surface { Surface }
+import ../play/screens
 import ../rules/anatomy { Dot }
 import ../rules/bird { Bird }
 import ../rules/routine { demonstration }
@@ -55,7 +56,7 @@ pub view Title() {
           }
         }
         <button id="practice" class="ghost" on.click={game.open_practice()}>"Practice"</button>
-        <button class="ghost" on.click={game.open_guide()}>"Show me how"</button>
+        <button class="ghost" on.click={screens.open_guide()}>"Show me how"</button>
       </div>
     </div>
   </section>

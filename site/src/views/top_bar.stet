@@ -1,33 +1,26 @@
 import icons { Icon }
 import ../game
-import ../rules/levels { round_count }
-import ../words
+import ../play/screens
+import ../play/showing { Showing }
 
 pub view TopBar() {
-  live is_watching = game.screen is :flock | :replay
-  live is_practicing = @is_watching and game.practice is not none
+  live can_be_ended = screens.showing?.can_be_ended else false
 
-  <header class.practicing={@is_practicing}>
-    if @is_watching { <Progress/> }
-    if @is_practicing {
+  <header class.practicing={@can_be_ended}>
+    if screens.showing is some(showing) { <Progress showing={showing}/> }
+    if @can_be_ended {
       <button class="small ghost" on.click={game.end_practice()}>"End practice"</button>
     }
-    <button class="small ghost" on.click={game.open_guide()}>
+    <button class="small ghost" on.click={screens.open_guide()}>
       <Icon name={icons.book_open}/>"Field guide"
     </button>
   </header>
 }
 
-view Progress() {
+view Progress(showing: Showing) {
   <p class="progress">
-    if game.practice is some(practice) {
-      <span>"Practice"</span>
-      <span>"{practice.round.dot_count} dots"</span>
-      <strong>{words.score(practice.tally())}</strong>
-    } else {
-      <span>"Round {game.evening.index + 1} of {round_count}"</span>
-      <span>"{game.evening.round.dot_count} dots"</span>
-      <strong>{game.evening.stars().with_noun("star", "stars")}</strong>
-    }
+    <span>{showing.label}</span>
+    <span>"{showing.round.dot_count} dots"</span>
+    <strong>{showing.score}</strong>
   </p>
 }

@@ -4,8 +4,12 @@ import ./keys
 import ./paint/lights { paint_lights }
 import ./paint/patch
 import ./paint/tuft { paint_tuft }
+import ./play/beginning
+import ./play/practicing
+import ./play/rounds
 import ./play/screens
 import ./play/showing { Showing }
+import ./play/watching
 import ./rules/evening { Evening }
 import ./rules/levels { round_count }
 import ./saves
@@ -37,24 +41,33 @@ claim never uses paint_lights except [
 // Only a patch can have a tuft, so a replay never does.
 claim never uses paint_tuft except [patch.paint_patch]
 
-// Practice saves only its choices, since the others here require that there's no practice.
+// Only saves.stet writes to storage. A practice saves only its choices, since the first three of
+// these require that there's no practice.
 claim never uses Storage.set except [
   saves.write_evening,
   saves.take_hold,
   saves.keep_best,
-  game.start_practice,
+  saves.keep_choices,
 ]
 
+claim never uses saves.keep_choices except [practicing.start]
+claim never uses saves.keep_best except [rounds.rescue]
+
 // These two claim that they save and score only while this page holds the evening.
-claim never uses saves.write_evening except [game.keep_progress, game.make_rescue]
-claim never uses Evening.rescue except [game.make_rescue]
+claim never uses saves.write_evening except [rounds.keep_progress, rounds.make_rescue]
+claim never uses Evening.rescue except [rounds.make_rescue]
 
 // A page takes hold only when the warden begins an evening there, or carries on.
-claim never uses saves.take_hold except [game.start_evening, game.carry_on]
+claim never uses saves.take_hold except [beginning.start_evening, beginning.carry_on]
 
 // An evening begins only if nothing is at stake, or from the question.
-claim never uses game.start_evening except [game.begin_unasked, game.accept_replacing]
-claim never uses game.accept_replacing except [Question]
+claim never uses beginning.start_evening except [
+  beginning.begin_unasked,
+  beginning.accept_replacing,
+]
+
+claim never uses beginning.accept_replacing except [Question]
+claim never uses rounds.open except [beginning.start_evening, rounds.go_on]
 
 view Page() {
   <main class="dark" on.keydown={keys.press(event)}>
@@ -77,7 +90,7 @@ view Page() {
       }
     </div>
     if screens.is_guide_open { <Guide on.close={screens.close_guide()}/> }
-    if game.is_asking and game.at_stake is some(kept) { <Question kept={kept}/> }
+    if beginning.is_asking and beginning.at_stake is some(kept) { <Question kept={kept}/> }
   </main>
 }
 
@@ -104,7 +117,7 @@ view Headline() {
         <FlockHeadline showing={showing}/>
       }
     }
-    if game.is_paused { <p class="paused">"Paused"</p> }
+    if watching.is_paused { <p class="paused">"Paused"</p> }
   </hgroup>
 }
 

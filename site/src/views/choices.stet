@@ -1,5 +1,5 @@
 // What to practice. Nothing is saved until Start is pressed.
-import ../game
+import ../play/practicing
 import ../rules/anatomy { Limb, fewest_dots, most_dots }
 import ../rules/bird { Skill }
 import ../rules/levels { largest_flock }
@@ -9,7 +9,7 @@ import ../words
 pub view PracticeChoices(first: Choices) {
   var choices = first
 
-  <form class="practice-choices" aria-label="Practice" on.submit={game.start_practice(@choices)}>
+  <form class="practice-choices" aria-label="Practice" on.submit={practicing.start(@choices)}>
     <div class="flock-plan">
       <label>
         "Joint"
@@ -55,7 +55,7 @@ pub view PracticeChoices(first: Choices) {
     </fieldset>
     <div class="row">
       <button class="primary">"Start"</button>
-      <button type="button" class="ghost" on.click={game.leave_practice()}>"Back"</button>
+      <button type="button" class="ghost" on.click={practicing.leave()}>"Back"</button>
     </div>
   </form>
 }

@@ -6,6 +6,7 @@ import ../figure/point { smooth }
 import ../game
 import ../paint/patch { paint_patch }
 import ../play/showing { Showing }
+import ../play/watching
 import ../rules/evening { star_time, stars_on_offer }
 import ../words { names }
 import ./animation { Animation }
@@ -64,18 +65,20 @@ fn measure(element: HTMLElement) -> Area {
 view Suspect(showing: Showing, place: Int) {
   live name = names[place]
   live tuft = showing.tufts.get(place)
-  live is_marked = game.marked.has(place)
+  live is_marked = watching.marked.has(place)
   live is_open = showing.verdict is none
 
   // The feathers come back once the rescue has been made.
   live plumage = match showing.verdict {
-    some(rescue) => smooth(F64(game.time - rescue.watched) / feathering_time)
+    some(rescue) => smooth(F64(watching.time - rescue.watched) / feathering_time)
     none => 0.0
   }
 
   <li class.open={@is_open} class.marked={@is_open and @is_marked}>
     <div class="picture" role="presentation" on.click={game.rescue(place)}>
-      <Animation on.frame={paint_patch(value, showing.round, place, @tuft, game.time, @plumage)}/>
+      <Animation
+        on.frame={paint_patch(value, showing.round, place, @tuft, watching.time, @plumage)}
+      />
     </div>
     <div class="tag">
       <h2>{@name}</h2>
@@ -101,8 +104,8 @@ view Suspect(showing: Showing, place: Int) {
 }
 
 view Stakes() {
-  live stars = stars_on_offer(game.time)
-  live seconds_left = (star_time - game.time % star_time).ceil_div(1000)
+  live stars = stars_on_offer(watching.time)
+  live seconds_left = (star_time - watching.time % star_time).ceil_div(1000)
 
   <p class="stakes">
     <Stars count={@stars}/>
@@ -114,7 +117,7 @@ view Stakes() {
 
 view PauseButton() {
   <button class="small ghost pause" on.click={game.toggle_pause()}>
-    <Icon name={if game.is_paused { icons.play } else { icons.pause }}/>
-    if game.is_paused { "Resume" } else { "Pause" }
+    <Icon name={if watching.is_paused { icons.play } else { icons.pause }}/>
+    if watching.is_paused { "Resume" } else { "Pause" }
   </button>
 }

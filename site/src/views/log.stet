@@ -2,10 +2,12 @@
 import browser
 import icons { Icon }
 import ../figure/pose { Pose }
-import ../game
 import ../paint/close_up { paint_close_up }
 import ../paint/lights { paint_lights }
 import ../paint/surface { Surface }
+import ../play/beginning
+import ../play/practicing
+import ../play/watching
 import ../rules/evening { Evening, Rescue }
 import ../rules/practice { plan_to_retry }
 import ../rules/round { Round }
@@ -23,7 +25,7 @@ pub view WardensLog(evening: Evening) {
           number={index + 1}
           round={Round.deal(evening.beach, index)}
           rescue={rescue}
-          on.practice={game.open_practice(plan: plan_to_retry(evening, index))}
+          on.practice={practicing.open(plan: plan_to_retry(evening, index))}
         />
       }
     </ol>
@@ -46,7 +48,7 @@ view Entry(number: Int, round: Round, rescue: Rescue, on.practice) {
 
   <li>
     <div class="portrait">
-      <Animation on.frame={paint_portrait(value, round, game.time, rescue.is_right())}/>
+      <Animation on.frame={paint_portrait(value, round, watching.time, rescue.is_right())}/>
     </div>
     <h2>
       "Round {number}: " if rescue.is_right() { "rescued" } else { "missed" }
@@ -77,8 +79,8 @@ view Farewell(beach: Int) {
   }
 
   <div class="row">
-    <button class="primary" on.click={game.begin()}>"Watch another beach"</button>
-    <button class="ghost" on.click={game.open_practice()}>"Practice"</button>
+    <button class="primary" on.click={beginning.begin()}>"Watch another beach"</button>
+    <button class="ghost" on.click={practicing.open()}>"Practice"</button>
     <button class="ghost" on.click={copy_link()}>
       <Icon name={icons.link}/>"Challenge a friend"
     </button>

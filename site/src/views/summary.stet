@@ -1,5 +1,5 @@
 // The end of a practice: how the warden did with each kind of joint, and with how few dots.
-import ../game
+import ../play/practicing
 import ../rules/anatomy { Limb }
 import ../rules/practice { Practice }
 import ../words
@@ -23,8 +23,10 @@ pub view Summary(practice: Practice) {
       <p>"Fewest dots with two right in a row: " <strong>"{dots}"</strong></p>
     }
     <div class="row">
-      <button class="primary" on.click={game.practice_again()}>"Practice again"</button>
-      <button class="ghost" on.click={game.leave_practice()}>"Done"</button>
+      <button class="primary" on.click={practicing.choose_again(practice.choices)}>
+        "Practice again"
+      </button>
+      <button class="ghost" on.click={practicing.leave()}>"Done"</button>
     </div>
   </section>
 }

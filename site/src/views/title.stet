@@ -2,10 +2,12 @@
 import math { tau }
 import ../figure/point { smooth }
 import ../figure/pose { Pose }
-import ../game
 import ../paint/close_up { paint_close_up }
 import ../paint/surface { Surface }
+import ../play/beginning
+import ../play/practicing
 import ../play/screens
+import ../play/watching
 import ../rules/anatomy { Dot }
 import ../rules/bird { Bird }
 import ../rules/routine { demonstration }
@@ -21,8 +23,8 @@ const host = Bird {
 const melting_period = 9000.0
 
 fn paint_host(surface: Surface) {
-  plumage = smooth(0.5 + 1.3 * (tau * F64(game.time) / melting_period).cos())
-  paint_close_up(surface, Pose(host, game.time), Dot.all, plumage)
+  plumage = smooth(0.5 + 1.3 * (tau * F64(watching.time) / melting_period).cos())
+  paint_close_up(surface, Pose(host, watching.time), Dot.all, plumage)
 }
 
 pub view Title() {
@@ -44,18 +46,18 @@ pub view Title() {
       </p>
       <p><strong>"An actor"</strong>" forgets for a moment, as it turns or dashes."</p>
       <div class="row">
-        if game.offered is some(evening) and not evening.is_over() {
-          <button class="primary" autofocus on.click={game.carry_on()}>
+        if beginning.offered is some(evening) and not evening.is_over() {
+          <button class="primary" autofocus on.click={beginning.carry_on()}>
             "Carry on: round {evening.index + 1}"
           </button>
-          <button class="ghost" on.click={game.begin()}>"Start over"</button>
+          <button class="ghost" on.click={beginning.begin()}>"Start over"</button>
         } else {
-          <button class="primary" autofocus on.click={game.begin()}>"Begin the watch"</button>
-          if game.offered is not none {
-            <button class="ghost" on.click={game.carry_on()}>"See your log"</button>
+          <button class="primary" autofocus on.click={beginning.begin()}>"Begin the watch"</button>
+          if beginning.offered is not none {
+            <button class="ghost" on.click={beginning.carry_on()}>"See your log"</button>
           }
         }
-        <button id="practice" class="ghost" on.click={game.open_practice()}>"Practice"</button>
+        <button id="practice" class="ghost" on.click={practicing.open()}>"Practice"</button>
         <button class="ghost" on.click={screens.open_guide()}>"Show me how"</button>
       </div>
     </div>

@@ -1,5 +1,5 @@
 import icons { Icon }
-import ../game
+import ../play/practicing
 import ../play/screens
 import ../play/showing { Showing }
 
@@ -9,7 +9,7 @@ pub view TopBar() {
   <header class.practicing={@can_be_ended}>
     if screens.showing is some(showing) { <Progress showing={showing}/> }
     if @can_be_ended {
-      <button class="small ghost" on.click={game.end_practice()}>"End practice"</button>
+      <button class="small ghost" on.click={practicing.end()}>"End practice"</button>
     }
     <button class="small ghost" on.click={screens.open_guide()}>
       <Icon name={icons.book_open}/>"Field guide"

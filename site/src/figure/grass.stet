@@ -4,7 +4,7 @@ import ../rules/anatomy { Dot }
 import ../rules/bird { Bird, Role }
 import ../rules/levels { round_count }
 import ./point { Point }
-import ./pose { Pose, patch_width }
+import ./pose { Pose, halo_radius, patch_width }
 
 pub const tuft_width = patch_width / 10.0
 
@@ -14,9 +14,6 @@ pub const tuft_height = 100.0
 // Even at the last spot, a tuft is wholly on the track, so the bird passes behind it both ways.
 const last_spot = 15
 const spot_gap = 9.0
-
-// A dot that's this far from a tuft keeps all of its halo.
-const clearance = 14.0
 
 // A stride is kept in view for this many milliseconds on each side, and is checked at each glance.
 const stride_reach = 200
@@ -33,12 +30,13 @@ pub fn Tuft.hides(self, place: Point) -> Bool {
   @distance_to(place) <= tuft_width / 2.0 and place.y >= -tuft_height
 }
 
+// Every dot on this path keeps all of its halo.
 fn Tuft.is_clear_of(self, path: [Point]) -> Bool {
   claim if result {
     every place in path { not @hides(place) }
   }
 
-  path.all(place => @distance_to(place) > tuft_width / 2.0 + clearance)
+  path.all(place => @distance_to(place) > tuft_width / 2.0 + halo_radius)
 }
 
 fn Tuft.distance_to(self, place: Point) -> F64 { (place.x - @x()).abs() }

@@ -17,6 +17,9 @@ pub const patch_width = 530.0
 pub const patch_above = 148.0
 pub const patch_below = 14.0
 
+// A dot's light reaches this far from its middle.
+pub const halo_radius = 14.0
+
 const leg_bone = 26.0
 const wing_length = 66.0
 const neck_length = 28.0

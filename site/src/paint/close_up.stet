@@ -4,11 +4,9 @@ import random
 import ../figure/point { Point, mix }
 import ../figure/pose { Pose, patch_above, patch_width }
 import ../rules/anatomy { Dot, Joint, Limb }
-import ./patch { paint_bird, paint_sheen }
+import ./colors { honest_rgb, slip_rgb }
+import ./plover { paint_bird, paint_sheen }
 import ./surface { Pen, Surface, disc, glow, line, oval, polygon }
-
-pub const honest_rgb = "134 227 206"
-pub const slip_rgb = "255 143 122"
 
 // The least that the camera takes in.
 const view_width = 200.0

@@ -1,13 +1,12 @@
 // One bird on its own patch of sand.
 import browser
 import ../figure/grass { Tuft }
-import ../figure/point { Point }
 import ../figure/pose { Pose, patch_above, patch_below, patch_width }
 import ../rules/anatomy { Dot }
 import ../rules/round { Round }
-import ./feathers { paint_feathers }
 import ./lights { paint_lights }
-import ./surface { Pen, Surface, glow }
+import ./plover { paint_bird, paint_sheen }
+import ./surface { Surface }
 import ./tuft { paint_tuft }
 
 // The whole patch is fitted into the canvas, standing on the middle of its bottom edge.
@@ -56,29 +55,4 @@ fn dots_in_view(dots: [Dot], pose: Pose, tuft: Tuft?) -> List<Dot> {
 
   grass = tuft else return dots
   dots.filter(dot => not grass.hides(pose.dot(dot)))
-}
-
-// `plumage` goes from 0 for only dots to 1 for only feathers. This has to be the first thing on its
-// canvas, since the feathers are faded as a whole by rubbing them out.
-pub fn paint_bird(pen: Pen, pose: Pose, dots: [Dot], plumage: F64) {
-  if plumage > 0.0 { paint_feathers(pen, pose) }
-  if 0.0 < plumage < 1.0 {
-    pen.save()
-    pen.global_composite_operation = :destination_out
-    pen.fill_style = "rgb(0 0 0 / {1.0 - plumage})"
-    pen.fill_rect(-patch_width, -2.0 * patch_above, 2.0 * patch_width, 3.0 * patch_above)
-    pen.restore()
-  }
-
-  if plumage < 1.0 { paint_lights(pen, pose, dots, 1.0 - plumage.powi(3)) }
-  paint_sheen(pen, pose.hip.x, 90.0, "255 190 105", 0.2)
-}
-
-// Light on the wet sand, which gives the feet something to stand on. It goes behind what's there.
-pub fn paint_sheen(pen: Pen, x: F64, radius: F64, rgb: Str, strength: F64) {
-  pen.save()
-  pen.global_composite_operation = :destination_over
-  pen.scale(1, patch_below / radius)
-  glow(pen, Point { x }, radius, rgb, strength)
-  pen.restore()
 }

@@ -4,7 +4,7 @@ import ../figure/playhead { round_time }
 import ../figure/point { Point, mix }
 import ../rules/bird { Bird, degree }
 import ../rules/routine { beat_length, lap_beats, lap_length }
-import ./close_up { honest_rgb, slip_rgb }
+import ./colors { honest_rgb, slip_rgb }
 import ./surface { Surface, disc, line }
 
 const sample_gap = 20

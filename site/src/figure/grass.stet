@@ -1,8 +1,7 @@
 // Where a tuft of tall grass stands on a bird's patch, and what it hides.
-import random
 import ../rules/anatomy { Dot }
 import ../rules/bird { Bird, Role }
-import ../rules/levels { round_count }
+import ../rules/streams { Stream }
 import ./point { Point }
 import ./pose { Pose, halo_radius, patch_width }
 
@@ -100,8 +99,7 @@ pub fn plant(birds: [Bird], seed: Int, earlier: [Tuft]) -> List<Tuft> {
   claim every place, tuft in result { tuft.leaves_stride_in_view(birds[place]) }
   claim every place, tuft in result { tuft != result.get(place - 1) and tuft != earlier.get(place) }
 
-  // No flock is dealt from this stream, so a tuft owes nothing to the draw of the hurt bird.
-  var rng = random.stream(seed, round_count + 1)
+  var rng = Stream.grass.rng(seed)
   var tufts = List<Tuft>()
   for place, bird in birds {
     fresh = fair_tufts(bird).filter(tuft => tuft != tufts.last() and tuft != earlier.get(place))

@@ -2,8 +2,9 @@
 import random { Rng }
 import ./anatomy { Dot, DotCount, Joint, lit_dots }
 import ./bird { Bird, Role }
-import ./levels { Level, RoundIndex, largest_flock, level, round_count }
+import ./levels { Level, RoundIndex, largest_flock, level }
 import ./routine { Crossing, Routine, Strain, crossing_beats, lap_length }
+import ./streams { Stream }
 
 pub type Round {
   pub readonly birds: List<Bird>,
@@ -18,14 +19,13 @@ pub type Round {
 pub fn Round.deal(beach: Int, index: RoundIndex) -> Round {
   claim result.birds.size == level(index).birds and result.dot_count == level(index).dots
 
-  deal_flock(level(index), beach, index)
+  deal_flock(level(index), beach, :round(index))
 }
 
-// No round has this stream, so even a seed that's a beach's number doesn't deal its birds again.
 pub fn Round.draw(plan: Level, seed: Int) -> Round {
   claim result.dot_count == plan.dots and result.has_birds_of(plan)
 
-  deal_flock(plan, seed, round_count)
+  deal_flock(plan, seed, :practice)
 }
 
 pub spec fn Round.has_birds_of(self, plan: Level) -> Bool {
@@ -35,8 +35,8 @@ pub spec fn Round.has_birds_of(self, plan: Level) -> Bool {
   }
 }
 
-fn deal_flock(plan: Level, seed: Int, stream: Int) -> Round {
-  var rng = random.stream(seed, stream)
+fn deal_flock(plan: Level, seed: Int, stream: Stream) -> Round {
+  var rng = stream.rng(seed)
   hurt = rng.below(plan.birds)
   var birds = List<Bird>()
   for place in 0..plan.birds {

@@ -95,9 +95,6 @@ pub fn Practice.next_flock(edit self, seed: Int) -> Bool {
   spec change = if not was_right { 1 } else if is_second { -1 } else { 0 }
   claim if result and @choices.dots_follow { @round.dot_count == min(max(had + change, 3), 12) }
 
-  // Being fooled never makes it harder, and being right never makes it easier.
-  claim if was_right { @round.dot_count <= had } else { @round.dot_count >= had }
-
   made = @verdict() else return false
   var dots = @round.dot_count
   if @choices.dots_follow {

@@ -1,175 +1,158 @@
 # The Plover's Act
 
-Some plovers fake an injury to lead predators from the nest. You're a beach warden at dusk, and each bird is only a few moving points of light. One is really hurt, and always favors the same leg, wing or neck. The rest are acting, and forget for a moment as they turn or dash.
+Some plovers fake an injury to lead predators from the nest. In this game you're a beach warden at dusk, and each bird is only a few moving points of light. One is really hurt, and always favors the same leg, wing or neck. The rest are acting, and forget for a moment as they turn or dash. Your job is to tell a real limp from a performance.
 
-It's a web page on 2D canvases, written in Stet. Stet's pages are experimental, and this one has been tried only in Chromium.
+## Running it
+
+The game is a web page that draws on 2D canvases, and it's written in Stet.
 
     stet run --watch     # serves the page, and needs Node 22.15 or later
-    stet test            # the page tests need Chromium
-    stet test --scripts  # also runs the test that reads screenshots
+    stet test            # the page tests need Chromium, and take some minutes
+    stet test --scripts  # also runs the tests that read screenshots
     stet prove
 
-## The owner's rules
+## Playing an evening
 
-**An evening outlasts a reload.** One evening is kept in the browser as it's played. Reloading never takes back a rescue, scores a round twice, or changes the birds or the stars already earned.
+Add `?beach=7` to the address that `stet run` prints, and you'll get the birds of this example.
 
-- When one is kept, the first screen offers **Carry on**, with the round's number, and **Start over**. Once it has had its eighth rescue, that screen offers Begin the watch and **See your log**.
-- Carry on opens an undecided round paused, with the same birds, marks and stars. Its clock is where it stopped, or at most a second earlier, and time away doesn't count. A double click on Carry on rescues nobody.
-- A rescue counts from the moment it's made. If the round has had one, Carry on opens its replay.
-- Start over begins round 1, on the link's beach if there's a link, and otherwise on a new one.
-- A link to a different beach offers only that beach. The kept evening is replaced when the warden begins another, and not before, which may take a question (below).
-- The evening is saved when a round opens, at a rescue, a mark or a pause, and each second that an undecided round runs.
-- If what's kept is damaged or impossible, the game starts afresh. If the browser can't save, it can still be played, and no warning is shown. If it fails to save a rescue, the kept evening is dropped, so that the round can't be scored again. A browser that crashes may lose its last minute of saves. A best evening that an earlier version saved still counts.
+1. Press **Begin the watch**. Two birds, Ash and Bay, walk about with their heads low.
+2. Watch their heads. About three seconds in, Ash dashes and its head pops up. That's a slip, so Ash is an actor. Press its **Acting** button to mark it, which costs nothing.
+3. Press Bay's **Rescue** button, or click Bay, within 24 seconds. The feathers come back, the page says "Bay really was hurt", and you earn 3 stars.
+4. The replay opens. It slows down each bird's telltale stride, which is the one that best shows the truth, with a protractor on the joint and a chart of its bend that you can scrub through. Ash's tab says "In a dash at 3.1 seconds, Ash forgot, and its neck reached 100°. A hurt one stops at 20°."
+5. Press **Next round**.
 
-**An evening is played in one page at a time:** the one where the warden last began one or carried on. No old tab, and no use of Back or Forward, takes back a kept rescue or lets its round be scored again.
+An evening is eight rounds, from two birds with 12 dots each to six birds with 3. It ends at your log, which gives your rank, your best evening and a link for a friend. The field guide shows a hurt bird beside an actor, and **Practice** deals flocks of your choosing.
 
-- Any other page that's in an evening's round or replay saves nothing and scores nothing. It goes to the first screen, and offers what's kept now, as a reload would. So does a page whose site data is cleared.
-- A practice or a log in another page is undisturbed. See your log on the first screen disturbs no other page.
-- If two pages were both begun or carried on while the browser couldn't save, neither may know of the other. The first to change what's kept then has the evening.
-- A tab that's still running a version from before this rule doesn't keep to it until it's reloaded.
+On a keyboard, a bird's initial marks it, Shift and its initial rescues it, P pauses, and ? opens the field guide.
 
-**An unfinished evening that has had a rescue is replaced only when the warden says Replace it.**
+## The rules
 
-- Start over, Begin the watch and Watch another beach all ask first if the kept evening, on any beach, has had a rescue and hasn't had its eighth. Otherwise there's no question.
-- The question gives that evening's round and stars. **Keep it** has the focus, and changes nothing, as does Escape. **Replace it** begins the new evening. Neither a double click nor a held Enter replaces it.
-- If another tab plays on meanwhile, the figures follow it. If that leaves nothing to lose, the question goes and nothing is begun.
+No proof reaches the views, the styles or the browser, so each rule is proved as far as it can be, and tested from there to the screen. The proofs about painting and saving assume that Stet's page runtime behaves as its model says. Whatever isn't called proved here is only tested.
 
-**Practice leaves the evening alone.** It never changes the kept evening, its clock, marks or stars, or the best evening. Whatever the choices, a practice flock keeps a round's rules: it has exactly one hurt bird and is scored once, and every actor slips in view in every lap, with the dots that show it lit.
+### The birds
 
-- The first screen and the log offer **Practice**. Its choices are the joint, 2 to 6 birds, 3 to 12 dots, the actors' skill, whether the dots follow your progress, and Tall grass. At first they're any joint, 3, 8, novice, on and off. Those last started with outlast a reload, unless they're damaged or impossible. Choices that were saved before there was any grass still count, with the grass off.
-- A missed round in the log offers **Practice this**, which fills in its birds, dots and actors, and the kind of joint that the picked actor favored. Both switches stay as they were last started.
-- Each flock is drawn afresh, link or no link, and is never an evening's dealt again. It plays as a round does, with a tally in place of stars and a countdown.
-- When the dots follow, two right in a row take one from the next flock and a miss adds one, between 3 and 12. After either, the count of two starts again. A flock's dots never change once it's dealt.
-- **End practice** leaves out an undecided flock. The summary gives the tally, the same for each kind of joint that a picked bird favored, and the fewest dots that two right flocks in a row both had, if any.
-- Done and Back return to the screen that practice was opened from. A reload ends practice, and opens the first screen.
+Every flock, in an evening or a practice, has exactly one hurt bird, whose joint never goes past its limit. The birds repeat a 12-second lap, and every actor slips in view in every lap. Nothing but a slip tells the birds apart, and every slip is plain even on a small phone. A link to a beach always has the same birds.
 
-**Tall grass hides dots, but never the telltale stride.** With that switch on, each patch of a practice flock has one tuft in front of its bird. An evening never has any, and nor does a replay.
+A pivot is no slip. Every bird's dots bunch together as it swings round to face you, so a hurt bird's can seem to pass its limit. Each tab of the field guide warns of that, and says that the moment to watch comes just after.
 
-- A tuft is a tenth as wide as the patch's sand, and as tall as a standing bird. It looks like grass at dusk, and never like a dot.
-- It stands on the bird's way, so the bird passes behind it going out and coming back. Within a practice, it's never in the same place as the tuft before it in the flock, or as its patch's tuft in the flock before. It stays put once the flock is dealt.
-- A dot can't be seen while it's behind the tuft, and the top bar still gives the flock's full number. A click on the tuft is a click on its patch. The grass fades as the feathers come back.
-- Every actor still has to slip in view. So for a fifth of a second on each side of a bird's telltale stride, the three dots that show it are clear of the tuft. Any other slips that it makes may be hidden.
-- A hurt bird's tuft is placed just as an actor's is, so the grass gives nothing away.
+- It's proved that one bird is hurt, that its joint never passes 20°, and that no bird holds back any other joint.
+- It's proved that each actor reaches at least 60° in a turn or a dash, outside a pivot, in every lap. A leg reaches at least 100°, and a better actor never bends further than a worse one would.
+- It's proved that outside turns and dashes, an actor's bends and the places of its dots are exactly what they'd be if it were hurt.
+- It's proved that the frame before or after an actor's telltale stride shows 60° or more. To keep that true below 20 frames a second, the birds and the clock slow down. That the page goes by that clock is only tested.
+- It's only tested that a side-on bird's dots make its true angle, to a tenth of a degree, and that hurt birds are dealt the same places, joints and routines as actors.
+- It's only tested that a slip lasts over a tenth of a second, and moves a dot by more than its own width. So is the rule that on a patch of 220 by 64, it puts the joint's tip at least 6 pixels from a hurt bird's, and no further for a better actor.
 
-**No word lies over the sun,** on any screen. Where the heading's words could reach it, the sun is smaller and the horizon lower, so that it sets below them.
+### The dots
 
-**Every replay can be seen in dots.** Its slider opens at Feathers. At Dots, the bird has just the dots that it had in its flock, under the protractor. Moving it doesn't disturb the playback, and it keeps its place from one bird's tab to another's.
+Each round has fewer dots than the one before, but the three that make a bird's favored joint are always among them. A replay opens in feathers, and its slider fades to just the dots that the bird had in its flock, under the protractor. The slider doesn't disturb the playback, and keeps its place from one bird's tab to another's. In the log, a rescued bird has its feathers and a missed one has its round's dots.
 
-**The first screen's four buttons are in view** in every promised window, and so is the question.
+- It's proved that the dots get fewer, that a bird's dots are all different and include its joint's three, and that they're the same whether it's hurt or acting.
+- It's proved that the painters of a patch, a replay and the log light just those dots, apart from any behind a tuft, and that a replay always has its protractor. Nothing else can light a bird, except the first screen and the field guide, whose birds belong to no round.
+- It's only tested that each joint is given the right three dots, that each painter is given the right bird and time, and that the dots land on the right pixels, inside their patch. In screenshots of each round, every dot stands out from the sand, and nothing else on a patch does.
 
-**Every bird's tab is wholly in view** in the replay, and so are the field guide's, in every promised window, by mouse or touch. In a narrow one, the tabs of four birds or more lose their icons.
+### Scoring and the clock
 
-**A paused flock says "Paused",** without covering a bird or moving a patch.
+A round has one rescue. The hurt bird earns three stars in the first 24 seconds, two in the next 24, and then one. An actor earns none. The clock stops during a pause, in the field guide and in a hidden tab.
 
-**Every slip is plain on a small phone.** On a patch of 220 by 64, the peak of every actor's telltale stride puts the favored joint's tip at least 6 pixels from where it would be if the bird were hurt. A better actor never slips further than a worse one.
+A rescue in a flock's first half second is taken for a stray double click and ignored, unless you've paused. So is one in the half second after Carry on, unless you've resumed.
 
-**A pivot is no slip.** Every bird's dots bunch together as it swings round to face you, so a hurt bird's can seem to pass its limit. Each tab of the field guide warns of that, and says that the moment to watch comes just after.
+- It's proved that a rescue earns just those stars and leaves the earlier ones alone, and that the next round opens only once this one has had its rescue.
+- The clock, the stray clicks, the total of stars and the best evening are only tested.
 
-**A phone needn't fit enlarged text.** At 150%, the last round fits windows that are half as large again as those given below, and on a phone that's 390 wide it scrolls both ways. This was tried once, and has no test.
+### Keeping an evening
 
-## Playing
+The browser keeps one evening, your best evening and practice's choices, and those that an earlier version saved still count. The evening is saved when a round opens, at a rescue, a mark or a pause, and each second that an undecided round runs. So a reload never takes back a rescue, scores a round twice, or changes the birds or the stars.
 
-- Click the bird that needs help. **Acting** marks one that you've ruled out, and costs nothing.
-- The feathers then come back. The replay slows down each bird's telltale stride, with a protractor on the joint and a chart of its bend, and you can scrub through it, or slide from its feathers back to its dots.
-- An evening is eight rounds, from two birds with 12 dots each to six birds with 3.
-- The birds repeat a 12-second lap. The right bird earns three stars in the first 24 seconds, two in the next 24, and then one. A wrong one earns none. The clock stops during a pause, in the field guide and in a hidden tab.
-- A bird's initial marks it, Shift and its initial rescues it, P pauses, and ? opens the field guide.
-- A rescue in a round's first half second is taken for a stray double click and ignored, unless you've paused. So is one in the half second after Carry on, unless you've resumed.
-- **Practice** deals flock after flock of your choosing, until you press End practice in the top bar. Turn on **Tall grass** to have each bird pass behind a tuft.
-- Your best evening is kept in the browser, and so is the one in progress. A link with `?beach=7` always has the same birds.
+The first screen offers **Carry on**, with the round's number, and **Start over**. Carry on opens the round's replay if it has had its rescue. Otherwise it opens the round paused, with its marks, and with its clock at most a second behind where it stopped. After the eighth rescue, that screen offers Begin the watch and **See your log**. A link to a different beach offers only that beach. An evening that's begun from the first screen is on the link's beach if there's a link, and any other is on a new beach.
 
-## The rules that it keeps
+If what's kept is damaged or impossible, the game starts afresh. If the browser can't save, the game can still be played, and shows no warning. If it fails to save a rescue, the kept evening is dropped, so that the round can't be scored again.
 
-No proof reaches the views, the styles or the browser. So each rule is proved as far as it can be, and tested from there to the screen. What's proved of a flock, a bird or a painter holds in practice too.
+- It's proved that a saved evening comes back with the same birds, rescues and stars, so long as its clock and marks are possible and no link names another beach.
+- It's proved that nothing that's saved can give an evening that skips a round, has two rescues in one, or rescues or marks a bird that wasn't there. That holds because what's kept is checked each time that it's read.
+- It's proved that saving as each second begins loses less than a second, and never brings back a star.
+- It's only tested that the page saves when it should, that the text reads back, and that Carry on restores it. So is all that follows a failed save.
 
-The proofs about painting and saving assume that Stet's page runtime behaves as its model says. Those about painting say which dots and tufts are drawn. That a dot is large and bright enough to see is only tested.
+### One page at a time
 
-**Each round has exactly one hurt bird, whose joint never goes past its limit.**
+The page where you last began an evening or carried on holds it. Any other page that's in a round or its replay, in an old tab or by Back or Forward, saves nothing and scores nothing. It goes to the first screen and offers what's kept now, and so does a page whose site data is cleared. A practice or a log in another page is undisturbed, and See your log on the first screen disturbs no other page.
 
-- Proved: one bird in each flock is hurt, and its joint never passes 20°. No bird holds back any joint but the one that it favors.
-- Only tested: when a bird is side-on, the angle between its dots matches that bend to a tenth of a degree. It's foreshortened for the half second of a pivot.
+- It's proved that a page saves an evening, or scores a rescue in one, only after finding that it still holds it. Only beginning an evening or carrying on takes hold.
+- It's only tested that a page finds this rightly, and then leaves its round. Random walks through two tabs, with reloads, links, Back, Forward and storage that fills up, check every step for a lost rescue.
 
-**Every actor slips in every lap,** including the first.
+### Replacing an evening
 
-- Proved: it does so in a turn or a dash, outside a pivot, and reaches at least 60°. The hurt bird never does.
-- Proved: no actor's telltale stride is lost between two frames. The joint is at 60° or more in the frame before it or the frame after. To keep that true below 20 frames a second, the birds and the clock slow down.
-- Only tested: that the page goes by that clock. At five frames a second, the best actor's leg slip is read back from its canvas.
-- Proved: an actor's leg reaches at least 100°, and a better actor's joint never bends further than a worse one's would in its place.
-- Only tested: that the tip then moves 6 pixels or more on a patch of 220 by 64, and no further for a better actor. That's tried for every joint, skill and order of moves, and one foot is read back from its canvas.
-- Only tested: even the best actor's slip lasts over a tenth of a second, and moves a dot by more than its own width.
+The kept evening is replaced when you begin another, and not before. If it has had a rescue but not its eighth, on any beach, then Start over, Begin the watch and Watch another beach all ask first. Otherwise there's no question.
 
-**The dots that show the slip are always lit.**
+The question gives that evening's round and stars. **Keep it** has the focus and changes nothing, as does Escape. Only **Replace it** begins the new evening, and neither a double click nor a held Enter does. If another tab plays on meanwhile, the figures follow it. If that leaves nothing to lose, the question goes and nothing is begun.
 
-- Proved: each round has fewer dots than the one before. A bird's dots are all different, and include the three that make its favored joint's angle.
-- Proved: on its patch, a bird without feathers gets one disc for each of its dots that isn't behind a tuft, where its pose puts that dot, and no others.
-- Only tested: that each joint is given the right three dots, that the page asks for the right bird and time, and that the discs land on the right pixels. Over two evenings, which have an actor for every joint that each round can deal, each bird's dots are read back at its telltale stride, and counted against the figure in the top bar.
-- Proved: the log's painter lights a missed bird with just the dots that it had in its round, and a rescued one with none. The replay's painter lights a bird with just its flock's dots unless it's all in feathers, and always draws the protractor. No other screen can light a bird, except the first screen and the field guide, whose birds belong to no round. That each entry and each replay is given its own flock is only tested, and so is the slider.
+- It's proved that a saved evening is at stake just from its first rescue until its eighth, so long as its clock and marks are possible. The code that begins an evening runs only when none is at stake, or from the question.
+- It's only tested that the page goes by what's kept at that moment, and that the question behaves as above.
 
-**The grass hides dots, but never the telltale stride.**
+### Practice
 
-- Proved: a practice has one tuft for each bird if the switch is on, and none if it's off. A rescue moves none. Each is in a different place from the one before it, and from its patch's in the flock before, though the difference may be only a sixth of a tuft's width.
-- Proved: in the first lap, no tuft hides any of the three dots of its bird's favored joint at the telltale stride, or at each 25 milliseconds for a fifth of a second before and after. This holds because each place is checked as the flock is dealt.
-- Only tested, for every joint, role and order of moves: at least three places pass that check, so there's always one to choose. The joint's dots are well clear of each at every millisecond of that time. Later laps repeat the first, and the dots are read back from the canvas in two of them.
-- Proved: the patch's painter leaves out just the dots that its tuft hides, and paints that tuft once until the feathers are back. No other painter draws one.
-- Only tested: that the blades are painted where the tuft stands, and at its size. The proofs take a tuft for a plain box.
-- Only tested: each practice patch is given its own tuft, and an evening's patches have none. The bird passes behind it both ways, and it stays put, fades, takes a click and is too dull to pass for a dot.
+The first screen and the log offer Practice, which never changes the kept evening or the best one. You choose the joint, 2 to 6 birds, 3 to 12 dots, the actors' skill, whether the dots follow your progress, and Tall grass. At first these are any joint, 3, 8, novice, on and off. Those that you last started with outlast a reload, unless they're damaged or impossible, and the grass is off if they don't mention it. A missed round in the log offers **Practice this**, which fills in its birds, dots and actors, and the kind of joint that the picked actor favored. Both switches stay as they were last started.
 
-**Nothing but a slip tells the birds apart.**
+Each flock is drawn afresh, even on a link, and is never an evening's dealt again. It plays as a round does, with a tally in place of stars and a countdown. When the dots follow, two right in a row take one from the next flock and a miss adds one, between 3 and 12. After either, the count of two starts again.
 
-- Proved: an actor forgets only in a turn or a dash. At any other time, its bends and the places of all its dots are exactly what they'd be if it were hurt. It always has the same dots lit as if it were hurt.
-- Proved: a tuft can stand in just the same places whether its bird is hurt or acting.
-- Only tested: the deal gives hurt birds the same places, joints and routines as actors, and a flock's tufts are the same whichever bird is hurt.
+**End practice** leaves out an undecided flock. The summary gives the tally, the same for each kind of joint that a picked bird favored, and the fewest dots that two right flocks in a row both had, if any. Done and Back return to the screen that practice was opened from, and a reload opens the first screen.
 
-**Every bird stays in view,** with a patch of at least 220 by 64 pixels, in a window that's at least 320 by 568, 440 by 500 or 640 by 320. In a smaller one, a patch shrinks as far as 160 by 48, and then the page scrolls. These sizes grow if the browser's text is enlarged. If it's made smaller, the patches may shrink below them.
+- It's proved that each flock has the chosen birds, joint and actors. It's scored once, as right just when the hurt bird was picked, and its rescue changes neither its birds nor its dots.
+- It's proved that the dots are as chosen, or else that a miss adds one and two right in a row with the same dots take one away. That this comes to the count of two is only tested, for every start and every eight answers.
+- It's proved that the summary's figures count the decided flocks as above. That the page shows them, and keeps and fills in the choices, is only tested.
+- It's proved that in a practice nothing can be saved but the choices, by the code that starts one.
+- It's proved that practice draws from a stream of random numbers that no round uses. That leaves only chance to make two flocks alike.
 
-- Proved: the rows and columns that are chosen have a place for every bird, and fit the sand. They leave patches of 220 by 64 on any sand that's at least 320 by 384, 440 by 312 or 640 by 192. They leave 160 by 48 on any that's 160 wide and has the least height that the page asks for.
-- Only tested: that the styles follow that choice, and leave that much sand. No patch, name or button is cut off or overlaps another, at 12 window sizes in every round and over 150 in the last. That's with the test machine's fonts, at their usual size.
-- Only tested: at the last round's sizes, the replay's verdict, tabs, bird, Dots to Feathers slider and next button need no scrolling, and none covers another. "Paused" covers nothing and moves no patch.
-- Only tested: these need no scrolling either: the first screen, whatever is kept, and its question; the field guide's tabs, birds and words; and a practice's choices, paused flock of six and summary. You may have to scroll to the replay's chart, through the log, or to the guide's slider in a window under 420 high.
-- Only tested: no word of the top bar or the headline lies over the sun. It's found in its canvas at sunset, when it's highest: on six screens in five windows, and in round 1 at over 150 sizes.
-- Only tested: every dot stays inside its patch. In screenshots of each round, every dot stands out from the sand and nothing else on a patch does, whether the bird is unmarked, marked or paused.
+### Tall grass
 
-**A round is scored once.**
+With Tall grass on, each patch of a practice flock has one tuft in front of its bird. An evening never has any, and nor does a replay. A tuft is a tenth as wide as the patch's sand and as tall as a standing bird. It looks like grass at dusk, and never like a dot. The bird passes behind it both ways. It stays put once the flock is dealt, and fades as the feathers come back. A click on it is a click on its patch.
 
-- Proved: it earns stars just when the hurt bird was picked: three before 24 seconds, two before 48, and then one. A rescue leaves the earlier ones alone, and the next round opens just when this one has had its rescue.
+A dot can't be seen while it's behind the tuft, though the top bar still counts it. The three dots of the favored joint are clear of the tuft for a fifth of a second on each side of the telltale stride, but other slips may be hidden. A hurt bird's tuft is placed just as an actor's is. No tuft is in the same place as the one before it in the flock, or as its patch's in the flock before.
 
-**A reload changes nothing that has been earned.**
+- It's proved that there's one tuft for each bird just when the switch is on, that a rescue moves none, and that their places differ as above, if only by a sixth of a tuft's width.
+- It's proved that in the first lap, no tuft hides those three dots at any 25-millisecond step of that time. That holds because each place is checked as the flock is dealt. It's only tested that at least three places always pass, and that the dots are clear between the steps and in later laps.
+- It's proved that a tuft can stand in just the same places whether its bird is hurt or acting. That the same one is then chosen is only tested.
+- It's proved that a patch's painter leaves out just the dots that its tuft hides, and paints the tuft once until the feathers are back. No other painter draws one.
+- The proofs take a tuft for a plain box. Its looks, its size on the screen, and that each patch is given its own are only tested.
 
-- Proved: a saved evening comes back with the same birds, rescues and stars, unless a link names another beach. That's so long as the clock and the marks saved with it are possible in its round.
-- Proved: nothing that's saved can give an evening that skips a round, has two rescues in one, or rescues or marks a bird that wasn't there.
-- Proved: saving as each second begins loses less than a second of the clock, and never brings back a star.
-- Only tested: that the page saves when it should, with that round's clock and marks, that the text reads back, and that Carry on restores the clock and the marks and opens the right screen. So are a double click, and a browser that can't save, which is looked at for a warning on every screen.
+### Fitting the window
 
-**No other page takes back a rescue, and none is thrown away unasked.**
+These rules are promised for any window that's at least 320 by 568, 440 by 500 or 640 by 320, by mouse or touch.
 
-- Proved: a page saves an evening, or scores a rescue in one, only after finding that it still has the turn. Only beginning an evening or carrying on takes the turn.
-- Only tested: that it finds rightly, and that a page without the turn goes to the first screen. In random walks through two tabs, with reloads, links, Back, Forward and storage that fills up, every step is checked for a lost rescue.
-- Proved: a saved evening is at stake from its first rescue until its eighth, and at no other time, so long as its clock and marks are possible. The code that begins an evening runs only when none is at stake, or from the question.
-- Only tested: that the page goes by what's kept at that moment, the question's figures, and that Keep it, Escape, a double click and a held Enter replace nothing. A double click that's slower than half a second was tried once, and has no test.
+Every bird is in view, on a patch of at least 220 by 64 pixels. In a smaller window, a patch shrinks as far as 160 by 48, and then the page scrolls. A paused flock says "Paused" without covering a bird or moving a patch.
 
-**Practice is as it was chosen, and leaves the evening alone.**
+The first screen and its four buttons, the question, and practice's choices and summary need no scrolling. Nor do the replay's verdict, tabs, bird, feather slider and next button, or the field guide's tabs, birds and words. In a narrow window, the tabs of four birds or more lose their icons. You may have to scroll to the replay's chart, through the log, or to the guide's slider in a window under 420 high.
 
-- Proved: each flock has the chosen birds, joint and actors. It's scored once, as right just when the hurt bird was picked, and its rescue changes neither its birds nor its dots.
-- Proved: the first flock has the chosen dots, and so do the rest unless they follow. If they do, a miss adds one, and two right in a row with the same dots take one away, between 3 and 12. That this is the owner's count of two is only tested, for every start and every eight answers.
-- Proved: the tally and its split count the decided flocks, by the picked bird's joint, and the fewest dots are those of the lowest pair of right flocks in a row that had the same dots.
-- Proved: in a practice, nothing but its Start button can save anything.
-- Only tested: that Start saves just the choices, and that the kept evening, the best evening and the log are the same after a practice.
-- Only tested: that the choices are shown, saved and filled in, that a flock is drawn afresh and isn't an evening's, and that the top bar and the summary show those figures. Practice draws from a stream of random numbers that no round uses, so it could match an evening's flock only by chance.
+No word lies over the sun. Where the heading could reach it, the sun is smaller and the horizon lower.
 
-The slow motion, the feathers, the protractor, the chart, the clock, the words, the controls, the total of stars and the saved best are only tested. Three things are checked as the page runs: what's kept, each time that it's read; whose turn it is, at each save and rescue; and a tuft's place, each time that a flock is dealt. No test says how hard a slip is for a person to notice, and nobody has playtested the difficulty.
+- It's proved that the chosen rows and columns have a place for every bird, and fit the sand. They leave patches of 220 by 64 on any sand that's at least 320 by 384, 440 by 312 or 640 by 192. They leave 160 by 48 on any that's 160 wide and has the least height that the page asks for.
+- The rest is only tested, with the test machine's fonts. Every round is tried in 12 windows, and the fullest screens in over 250. The sun is found in its canvas at sunset, when it's highest.
+
+## Known limits
+
+- Stet's pages are experimental, and this one has been tried only in Chromium, and on no real phone.
+- Nobody has playtested the difficulty, and no test says how hard a slip is to notice.
+- A browser that crashes may lose its last minute of saves.
+- If two pages were both begun or carried on while the browser couldn't save, neither may know of the other. The first to change what's kept then holds the evening.
+- A tab that's running a version from before the hold can save over the evening until it's reloaded.
+- The promised windows grow if the browser's text is enlarged. At 150% they're half as large again, and on a phone that's 390 wide the last round scrolls both ways. With smaller text, the patches may shrink below their promised size. No test covers either.
+- No test covers a double click on the question that's slower than half a second.
 
 ## The code
 
-| In site/src | |
+| In site/src | What's there |
 |-|-|
-| rules/ | Joints, routines, birds, rounds, scoring, practice and the kept evening, with their claims. Bends are whole numbers. |
-| figure/ | Turns bends into a skeleton's points, arranges the flock, places the tufts, and sets the replay's pace. |
-| paint/ | Draws dots, feathers, tufts, scenery and the chart. |
+| app.stet | The page, and the claims about which code may paint, save and score. |
+| game.stet | The passing of time, and the presses that go to either an evening or a practice. |
+| play/ | The state: the screens, the clock and marks, beginning an evening, its rounds, and practice. |
+| saves.stet | All that's stored, who may write it, and what a failed save does. |
+| rules/ | Joints, routines, birds, rounds, scoring, practice and the kept evening, with their claims. |
+| figure/ | A skeleton's points, the flock's arrangement, the tufts' places and the replay's pace. |
+| paint/ | The painters of dots, feathers, tufts, scenery and the chart. |
 | views/ | The screens, each with its styles. |
-| game.stet | The state, what the warden can do to it, and when it's saved. |
-| saves.stet | All that's stored in the browser, and which page holds the evening. |
-| seeds.stet | Where practice flocks get their random numbers, which a test can settle. |
+| words.stet, keys.stet | What the page says, and its shortcuts. |
+| frames.stet, seeds.stet | The time between frames, and practice's random numbers, which a test can settle. |
+| layout/ | The tests that each screen fits its window. |
 
-A Stet test can't read a screenshot, so site/host/screenshots.mjs does that for site/src/visibility.tests, which test/visibility.sh runs. It's no part of the page.
+The other tests are beside the code that they test, or in a file that's named for their subject. They share their steps in warden.tests, and read canvases with pixels.tests. A Stet test can't read a screenshot, so site/host/screenshots.mjs does that for visibility.tests, which test/visibility.sh runs.
 
-The page uses Stet's look, icons, tabs, dialog and shortcuts. It leaves out extra/data_table, since the closing log is a gallery of moving birds and a practice's summary is three figures, and tooltips, since a popup could cover a slip. Practice's choices are too few to need a combobox, and each slider has one thumb, so those are the browser's own controls. The question is an AlertDialog, since the words of `dialog.confirm` can't follow another tab's play. The field guide gives the keys in one sentence, where the shortcuts' help sheet would have two rows for each bird.
+The page uses Stet's look, icons, tabs, dialog and shortcuts. It leaves out extra/data_table, since the log is a gallery of moving birds and a practice's summary is three figures, and tooltips, since a popup could cover a slip. Practice's choices are too few to need a combobox, and each slider has one thumb, so those are the browser's own controls. The question is an AlertDialog, since the words of `dialog.confirm` can't follow another tab's play. The field guide gives the keys in one sentence, where the shortcuts' help sheet would have two rows for each bird.
